@@ -1,0 +1,44 @@
+// What the service knows about one interview.
+
+pub table Part  | label: Str {
+  coding        | "Coding"
+  debugging     | "Debugging"
+  design        | "Design"
+  communication | "Communication"
+}
+
+pub table QuestionSet | label: Str {
+  chat_server         | "Chat server"
+  log_parser          | "Log parser"
+  rate_limiter        | "Rate limiter"
+  ride_matcher        | "Ride matcher"
+  seat_booking        | "Seat booking"
+}
+
+// How the candidate did in a client's final round, if the service ever heard.
+pub table Outcome | label: Str {
+  good            | "Good"
+  weak            | "Weak"
+  unknown         | "Unknown"
+}
+
+pub type Score = Int where 0 <= it <= 100
+
+pub data Scores { coding: Score, debugging: Score, design: Score, communication: Score }
+
+pub fn Scores.of(self, part: Part) -> Score {
+  match part {
+    :coding => @coding
+    :debugging => @debugging
+    :design => @design
+    :communication => @communication
+  }
+}
+
+pub data Record {
+  key id: Int,
+  name: Text,
+  question_set: QuestionSet,
+  scores: Scores,
+  outcome: Outcome,
+}
