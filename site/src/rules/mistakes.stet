@@ -1,0 +1,74 @@
+// The two kinds of mistake at every bar, worked out without going through the records for each one.
+// The search for a suggestion does this for well over a thousand sets of weights.
+import ./record { Outcome, Record, Score }
+import ./scheme { Scheme, Weights }
+
+pub data Mistakes { good_turned_away: Size, weak_passed: Size }
+
+// This is what the counts mean.
+pub spec fn made_by(scheme: Scheme, records: [Record]) -> Mistakes {
+  Mistakes {
+    good_turned_away: records.count(r => r.outcome == :good and not scheme.passes(r.scores)),
+    weak_passed: records.count(r => r.outcome == :weak and scheme.passes(r.scores)),
+  }
+}
+
+// The result has an item for each bar from 0 to 100.
+pub fn at_each_bar(records: [Record], weights: Weights) -> List<Mistakes> {
+  claim result.size == 101
+  claim every bar: Score { result[bar] == made_by(Scheme { weights, bar }, records) }
+
+  good_at = count_at_each_score(records, weights, :good)
+  weak_at = count_at_each_score(records, weights, :weak)
+  var curve =
+    [Mistakes { good_turned_away: 0, weak_passed: records.count(r => r.outcome == :weak) }].list()
+  for bar in 0..100 {
+    invariant curve.size == bar + 1
+    invariant every lower in 0..=bar {
+      curve[lower] == made_by(Scheme { weights, bar: lower }, records)
+    }
+
+    proof raising_the_bar_by_one(records, weights, bar)
+    curve.push(Mistakes {
+      good_turned_away: curve[bar].good_turned_away + good_at[bar],
+      weak_passed: curve[bar].weak_passed - weak_at[bar],
+    })
+  }
+
+  curve
+}
+
+spec fn count_at(records: [Record], weights: Weights, outcome: Outcome, score: Int) -> Int {
+  records.count(r => r.outcome == outcome and weights.highest_bar_passed(r.scores) == score)
+}
+
+fn count_at_each_score(records: [Record], weights: Weights, outcome: Outcome) -> List<Int> {
+  claim result.size == 101
+  claim every score: Score { result[score] == count_at(records, weights, outcome, score) }
+
+  var counts = List.filled(101, 0)
+  for index, record in records {
+    invariant counts.size == 101
+    invariant every score: Score {
+      counts[score] == count_at(records[..index], weights, outcome, score)
+    }
+
+    if record.outcome == outcome { counts[weights.highest_bar_passed(record.scores)] += 1 }
+  }
+
+  counts
+}
+
+// One more point on the bar turns away just those who were on it.
+proof fn raising_the_bar_by_one(records: [Record], weights: Weights, bar: Score) {
+  require bar < 100
+
+  spec before = made_by(Scheme { weights, bar }, records)
+  spec after = made_by(Scheme { weights, bar: bar + 1 }, records)
+  claim after.good_turned_away == before.good_turned_away + count_at(records, weights, :good, bar)
+  claim after.weak_passed == before.weak_passed - count_at(records, weights, :weak, bar)
+
+  if records.size > 0 {
+    raising_the_bar_by_one(records[..records.size - 1], weights, bar)
+  }
+}
