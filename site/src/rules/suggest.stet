@@ -1,0 +1,112 @@
+// Finds the scheme whose mistakes cost least on the records that it's given, by trying them all.
+import ./mistakes { Mistakes }
+import ./priority { Priority }
+import ./record { Part, Record, Score }
+import ./scheme { Scheme, Weights, today }
+
+// Finer steps would mostly fit the luck of a few hundred records.
+pub const step = 5
+
+pub data Option { scheme: Scheme, cost: Int }
+
+spec fn cost_of(scheme: Scheme, records: [Record], priority: Priority) -> Int {
+  made = mistakes.made_by(scheme, records)
+  made.good_turned_away * priority.good_turned_away + made.weak_passed * priority.weak_passed
+}
+
+spec fn is_in_steps(weights: Weights) -> Bool {
+  weights.coding % step == 0 and weights.debugging % step == 0 and weights.design % step == 0
+}
+
+pub fn best_scheme(records: [Record], priority: Priority) -> Scheme {
+  claim every weights: Weights, bar: Score {
+    if is_in_steps(weights) {
+      cost_of(result, records, priority) <= cost_of(Scheme { weights, bar }, records, priority)
+    }
+  }
+
+  var best = best_bar(records, today.weights, priority)
+  choices = weights_in_steps()
+  for index, weights in choices {
+    invariant best.cost == cost_of(best.scheme, records, priority)
+    invariant every tried in choices[..index], bar: Score {
+      best.cost <= cost_of(Scheme { weights: tried, bar }, records, priority)
+    }
+
+    option = best_bar(records, weights, priority)
+    if option.beats(best) { best = option }
+  }
+
+  best.scheme
+}
+
+pub fn best_bar(records: [Record], weights: Weights, priority: Priority) -> Option {
+  claim result.scheme.weights == weights
+    and result.cost == cost_of(result.scheme, records, priority)
+  claim every bar: Score {
+    result.cost <= cost_of(Scheme { weights, bar }, records, priority)
+  }
+
+  curve = mistakes.at_each_bar(records, weights)
+  var best = Option { scheme: Scheme { weights, bar: 0 }, cost: cost(curve[0], priority) }
+  for bar in 1..=100 {
+    invariant best.scheme.weights == weights and best.cost == cost(curve[best.scheme.bar], priority)
+    invariant every lower in 0..bar { best.cost <= cost(curve[lower], priority) }
+
+    option = Option { scheme: Scheme { weights, bar }, cost: cost(curve[bar], priority) }
+    if option.beats(best) { best = option }
+  }
+
+  best
+}
+
+fn cost(made: Mistakes, priority: Priority) -> Int {
+  made.good_turned_away * priority.good_turned_away + made.weak_passed * priority.weak_passed
+}
+
+// A tie goes to the scheme that asks the service to change less.
+fn Option.beats(self, other: Option) -> Bool {
+  if @cost != other.cost { return @cost < other.cost }
+  distance_from_today(@scheme) < distance_from_today(other.scheme)
+}
+
+fn distance_from_today(scheme: Scheme) -> Int {
+  moved = Part.all.sum(part => (scheme.weights.of(part) - today.weights.of(part)).abs())
+  moved + (scheme.bar - today.bar).abs()
+}
+
+fn weights_in_steps() -> List<Weights> {
+  claim every weights: Weights {
+    if is_in_steps(weights) { result.has(weights) }
+  }
+
+  steps = 100 / step
+  var all = List<Weights>()
+  for coding in 0..=steps {
+    invariant has_those_before(all, coding, 0, 0)
+
+    for debugging in 0..=steps - coding {
+      invariant has_those_before(all, coding, debugging, 0)
+
+      for design in 0..=steps - coding - debugging {
+        invariant has_those_before(all, coding, debugging, design)
+
+        all.push(Weights {
+          coding: coding * step,
+          debugging: debugging * step,
+          design: design * step,
+          communication: (steps - coding - debugging - design) * step,
+        })
+      }
+    }
+  }
+
+  all
+}
+
+spec fn has_those_before(all: [Weights], coding: Int, debugging: Int, design: Int) -> Bool {
+  every w: Weights {
+    is_before = (w.coding, w.debugging, w.design) < (coding * step, debugging * step, design * step)
+    if is_in_steps(w) and is_before { all.has(w) }
+  }
+}
