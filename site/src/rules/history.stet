@@ -1,0 +1,53 @@
+// The service's records, in an open part and a sealed one. `sealed` is private, so this file has
+// all the code that can read it.
+import ./comparison { Comparison }
+import ./logbook { Entry, Logbook }
+import ./priority { Priority }
+import ./record { Record }
+import ./scheme { Scheme }
+import ./suggest
+import ./tally
+
+pub type History { pub readonly open: List<Record>, sealed: List<Record> }
+
+pub fn History.new(take open: List<Record>, take sealed: List<Record>) -> History {
+  claim result.open == open and result.sealed == sealed
+
+  History { open, sealed }
+}
+
+pub fn History.sealed_count(self) -> Size { @sealed.size }
+
+pub fn History.suggestion(self, priority: Priority) -> Scheme {
+  suggest.best_scheme(@open, priority)
+}
+
+// Swap the sealed records for any others at all, and the suggestion is the same.
+pub proof fn sealed_records_never_influence_a_suggestion(
+  a: History,
+  b: History,
+  priority: Priority,
+) {
+  require identical(a.open, b.open)
+  claim a.suggestion(priority) == b.suggestion(priority)
+}
+
+// How a saved scheme did on the records that it was tuned to, and on those that it wasn't.
+pub data Trial { entry: Entry, open: Comparison, sealed: Comparison }
+
+// This is the only way to learn what's in the sealed records, and it answers only for the schemes
+// in a logbook.
+pub fn History.trials(self, logbook: Logbook) -> List<Trial> {
+  claim result.size == logbook.entries.size
+  claim every index, entry in logbook.entries {
+    result[index].entry == entry
+      and result[index].open.tally == tally.count(@open, entry.scheme)
+      and result[index].sealed.tally == tally.count(@sealed, entry.scheme)
+  }
+
+  logbook.entries.map(entry => Trial {
+    entry,
+    open: comparison.compare(@open, entry.scheme, entry.priority),
+    sealed: comparison.compare(@sealed, entry.scheme, entry.priority),
+  })
+}

@@ -1,0 +1,31 @@
+import ./samples { even, flat }
+
+const at_fifty = Entry {
+  name: "Fifty",
+  scheme: Scheme { weights: even, bar: 50 },
+  priority: :balanced,
+}
+
+test "the sealed records show nothing until a scheme is saved, and then show that scheme" {
+  history = History([flat(55, :good)], [flat(55, :weak), flat(45, :good), flat(40, :good)])
+  var logbook = Logbook(1)
+  expect history.trials(logbook).is_empty()
+
+  expect logbook.save(at_fifty) == 0
+  [trial] = history.trials(logbook) else panic("one scheme was saved")
+  expect trial.open.tally == tally.Tally { good_passed: 1 }
+  expect trial.sealed.tally == tally.Tally { weak_passed: 1, good_turned_away: 2 }
+}
+
+test "saving a scheme again, under any name, isn't another look" {
+  var logbook = Logbook(1)
+  expect logbook.save(at_fifty) == 0
+  expect logbook.save(Entry { ..at_fifty, scheme: Scheme { weights: even, bar: 51 } }) == 1
+  expect logbook.save(Entry { ..at_fifty, name: "Again" }) == 0
+  expect logbook.entries.map(entry => entry.name) == ["Fifty", "Fifty"]
+}
+
+test "a crowd of sealed records that disagree doesn't move the suggestion" {
+  history = History([flat(30, :good), flat(29, :weak)], List.filled(50, flat(70, :weak)))
+  expect history.suggestion(:balanced).bar == 30
+}

@@ -1,0 +1,27 @@
+// The schemes that have been saved against one history. Each was a look at the sealed records, and
+// a look can't be taken back, so entries are only ever added.
+import json { Json }
+import ./priority { Priority }
+import ./scheme { Scheme }
+
+pub data Entry { name: Text, scheme: Scheme, priority: Priority }
+
+pub type Logbook { pub readonly history_number: Int, pub readonly entries: List<Entry> }
+pub Logbook is Json
+
+pub fn Logbook.new(history_number: Int) -> Logbook { Logbook { history_number, entries: [] } }
+
+pub fn Logbook.find(self, scheme: Scheme) -> Size? {
+  @entries.find_where(entry => entry.scheme == scheme)
+}
+
+// Returns the scheme's position. Saving one again shows nothing new, so it isn't another look.
+pub fn Logbook.save(edit self, entry: Entry) -> Size {
+  spec is_new = (old @entries).all(other => other.scheme != entry.scheme)
+  claim @entries == if is_new { old @entries + [entry] } else { old @entries }
+  claim @entries[result].scheme == entry.scheme and @history_number == old @history_number
+
+  if @find(entry.scheme) is some(position) { return position }
+  @entries.push(entry)
+  @entries.size - 1
+}
