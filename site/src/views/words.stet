@@ -1,0 +1,15 @@
+// Puts numbers into words in the same way all over the page.
+
+// Rounds to the nearest whole percent. There's no rate for a group with nobody in it.
+pub fn percent(part: Int, whole: Int) -> Text {
+  if whole == 0 { "–" } else { "{(200 * part + whole) / (2 * whole)}%" }
+}
+
+pub fn compared_with_today(count: Int, count_today: Int) -> Text {
+  if count == count_today { return "the same as today" }
+  "{(count - count_today).abs()} {if count < count_today { "fewer" } else { "more" }} than today"
+}
+
+expect [percent(1, 3), percent(2, 3), percent(1, 8), percent(0, 0)] == ["33%", "67%", "13%", "–"]
+expect compared_with_today(5, 8) == "3 fewer than today"
+expect compared_with_today(9, 8) == "1 more than today"
