@@ -1,5 +1,6 @@
 // A page for reweighting the parts of a technical interview against how candidates did later.
-import ./views/controls { BarSlider }
+import widgets/tooltips
+import ./views/controls { Controls }
 import ./views/plot { Plot }
 
 view Page() {
@@ -14,8 +15,9 @@ view Page() {
       </hgroup>
     </header>
     <aside class="controls" aria-label="Your scheme">
-      <section class="panel"><BarSlider/></section>
+      <Controls/>
     </aside>
     <main><Plot/></main>
+    <tooltips.Tooltips/>
   </div>
 }

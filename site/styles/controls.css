@@ -2,7 +2,10 @@
 
 .slider { display: grid; grid-template-columns: 1fr auto auto; align-items: center; column-gap: 0.3rem }
 .slider label { font-weight: 600 }
-.slider output { grid-column: 3; font-weight: 600; font-variant-numeric: tabular-nums }
+.slider button { width: 1.5rem; height: 1.5rem; min-height: 0; padding: 0; color: var(--muted-foreground) }
+.slider button[aria-pressed="true"] { color: var(--primary-text) }
+.slider.bar { padding-top: 0.7rem; border-top: 1px solid var(--border) }
+.slider .value { font-weight: 600; font-variant-numeric: tabular-nums }
 .slider .track, .slider small { grid-column: 1 / -1 }
 .slider small { color: var(--muted-foreground); font-size: 0.8rem }
 

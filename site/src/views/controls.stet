@@ -1,12 +1,61 @@
 // The sliders that make up the draft scheme.
+import icons { Icon }
 import ../desk
+import ../rules/record { Part }
 import ../rules/scheme { today }
+import ../rules/signal
 import ./words
 
-pub view BarSlider() {
-  <div class="slider">
+pub view Controls() {
+  <section class="panel">
+    <header>
+      <h2>"Your scheme"</h2>
+      <button class="ghost small" disabled={desk.draft == today} on.click={desk.load(today)}>
+        <Icon name={icons.rotate_ccw}/>"Back to today's"
+      </button>
+    </header>
+    for part in Part.all { <WeightSlider part={part}/> }
+    <BarSlider/>
+  </section>
+}
+
+view WeightSlider(part: Part) {
+  live weight = desk.draft.weights.of(part)
+  live is_held = desk.held.has(part)
+  live lead = signal.lead_of_good(desk.history.open, part)
+
+  <div class="slider weight">
+    <label for="weight-{part.name}">{part.label}</label>
+    <span class="value">"{@weight}%"</span>
+    <button
+      class="ghost icon small"
+      aria-label="Hold {part.label}"
+      aria-pressed={@is_held}
+      data-tip="Keep this weight while the others move. You can hold two."
+      disabled={not @is_held and not desk.can_hold_more}
+      on.click={desk.toggle_hold(part)}
+    >
+      <Icon name={if @is_held { icons.lock } else { icons.lock_open }}/>
+    </button>
+    <div class="track" style.--today="{today.weights.of(part)}">
+      <input
+        id="weight-{part.name}"
+        type="range"
+        min="0"
+        max="100"
+        disabled={@is_held}
+        value={@weight}
+        on.input={desk.set_weight(part, value)}
+      />
+    </div>
+    if @lead is some(points) { <small>{words.lead(points)}</small> }
+  </div>
+}
+
+view BarSlider() {
+  <div class="slider bar">
     <label for="bar">"Passing bar"</label>
-    <output for="bar">"{desk.draft.bar}"</output>
+    <span class="value">"{desk.draft.bar}"</span>
     <div class="track" style.--today="{today.bar}">
       <input
         id="bar"

@@ -10,6 +10,12 @@ pub fn compared_with_today(count: Int, count_today: Int) -> Text {
   "{(count - count_today).abs()} {if count < count_today { "fewer" } else { "more" }} than today"
 }
 
+pub fn lead(points: Int) -> Text {
+  if points == 0 { return "Good candidates average the same." }
+  "Good candidates average {points.abs().with_noun("point", "points")} {if points > 0 { "more" } else { "less" }}."
+}
+
 expect [percent(1, 3), percent(2, 3), percent(1, 8), percent(0, 0)] == ["33%", "67%", "13%", "–"]
 expect compared_with_today(5, 8) == "3 fewer than today"
 expect compared_with_today(9, 8) == "1 more than today"
+expect lead(-1) == "Good candidates average 1 point less."
