@@ -1,7 +1,9 @@
 // What the draft scheme does to the open records.
 import ../desk
 import ../rules/dots
+import ../rules/record { Score }
 import ./axis { Axis, BarLine }
+import ./curve { Curve, Legend }
 import ./lanes { Lanes }
 import ./words
 
@@ -11,12 +13,54 @@ pub view Plot() {
 
   <section class="panel" aria-label="Decisions on the open records">
     <Headline/>
-    <div class="plot" id="plot">
+    <BarDragArea>
       <Lanes dots={@stacked} bar={desk.draft.bar} counts={desk.counts}/>
       <Axis/>
+      <Curve/>
       <BarLine bar={desk.draft.bar}/>
-    </div>
+    </BarDragArea>
+    <footer><Legend/></footer>
   </section>
+}
+
+data Drag { pointer: Int, bar_before: Score }
+
+// Pressing or dragging anywhere on the charts moves the bar.
+view BarDragArea(children: view()) {
+  var drag: Drag? = none
+
+  fn start(event: PointerEvent) {
+    if event.button != 0 or @drag is not none { return }
+    @drag = Drag { pointer: event.id, bar_before: desk.draft.bar }
+
+    // A finger may only be starting to scroll.
+    if not event.touch { follow(event) }
+  }
+
+  fn follow(event: PointerEvent) {
+    if @drag?.pointer == event.id { desk.set_bar(axis.bar_at(event.x / event.width)) }
+  }
+
+  fn finish(event: PointerEvent) {
+    follow(event)
+    if @drag?.pointer == event.id { @drag = none }
+  }
+
+  // The browser has taken the gesture over, so it wasn't meant for the bar.
+  fn cancel() {
+    if @drag.take() is some(drag) { desk.set_bar(drag.bar_before) }
+  }
+
+  <div
+    id="plot"
+    class="plot draggable"
+    on.pointerdown={start(event)}
+    on.pointermove={follow(event)}
+    on.pointerup={finish(event)}
+    on.pointercancel={cancel()}
+  >
+    children()
+  </div>
 }
 
 view Headline() {
