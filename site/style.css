@@ -48,6 +48,6 @@ main { display: grid; grid-template-columns: minmax(0, 1fr); gap: 1rem }
   background: var(--sheet);
 }
 
-.panel h2 { font: 600 1.25rem/1.25 var(--font-heading) }
+.panel h2 { margin: 0; font: 600 1.25rem/1.25 var(--font-heading) }
 .panel hgroup p { max-width: none; color: var(--muted-foreground) }
-.panel > header { display: flex; flex-wrap: wrap; align-items: center; justify-content: space-between; gap: 0.3rem }
+.panel > header, .panel > footer { display: flex; flex-wrap: wrap; align-items: center; justify-content: space-between; gap: 0.3rem }

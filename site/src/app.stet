@@ -1,5 +1,7 @@
 // A page for reweighting the parts of a technical interview against how candidates did later.
+import widgets/toasts
 import widgets/tooltips
+import ./views/advice { Advice }
 import ./views/controls { Controls }
 import ./views/plot { Plot }
 
@@ -15,9 +17,10 @@ view Page() {
       </hgroup>
     </header>
     <aside class="controls" aria-label="Your scheme">
-      <Controls/>
+      <Controls/><Advice/>
     </aside>
     <main><Plot/></main>
+    <toasts.ToastList/>
     <tooltips.Tooltips/>
   </div>
 }

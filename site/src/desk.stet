@@ -1,5 +1,6 @@
 // The page's state: the history, and the scheme that's being tuned to it.
 import ./rules/invent
+import ./rules/priority { Priority }
 import ./rules/rebalance
 import ./rules/record { Part, Score }
 import ./rules/scheme { Percent, Scheme, Weights, today }
@@ -9,6 +10,7 @@ import ./rules/tally
 const max_held = 2
 
 pub var draft = today
+pub var priority = Priority.balanced
 pub var held: List<Part> = []
 
 // The slider that moved last, and the weights from before it did. Each move starts from those, so
@@ -21,6 +23,8 @@ pub live counts_today = tally.count(@history.open, today)
 pub live can_hold_more = @held.size < max_held
 
 pub fn set_bar(bar: Score) { @draft = Scheme { ..@draft, bar } }
+
+pub fn set_priority(chosen: Priority) { @priority = chosen }
 
 pub fn set_weight(part: Part, wanted: Percent) {
   start = if @grip is some((gripped, weights)) and gripped == part {

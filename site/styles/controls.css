@@ -20,3 +20,5 @@
   width: 2px;
   background: var(--unknown);
 }
+
+.controls .panel { gap: 0.55rem; padding-block: 0.85rem }

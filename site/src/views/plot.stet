@@ -2,6 +2,7 @@
 import ../desk
 import ../rules/dots
 import ../rules/record { Score }
+import ./advice { BestBar }
 import ./axis { Axis, BarLine }
 import ./curve { Curve, Legend }
 import ./lanes { Lanes }
@@ -19,7 +20,7 @@ pub view Plot() {
       <Curve/>
       <BarLine bar={desk.draft.bar}/>
     </BarDragArea>
-    <footer><Legend/></footer>
+    <footer><Legend/><BestBar/></footer>
   </section>
 }
 

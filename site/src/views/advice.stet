@@ -1,0 +1,47 @@
+// Suggestions, all of which are worked out from the open records.
+import icons { Icon }
+import widgets/toasts
+import ../desk
+import ../rules/priority { Priority }
+import ../rules/suggest
+
+pub view Advice() {
+  <section class="panel" aria-label="Suggestion">
+    <label>
+      "Which mistake is worse?"
+      <select value={desk.priority} on.change={desk.set_priority(value)}>
+        for choice in Priority.all { <option value={choice.name}>{choice.label}</option> }
+      </select>
+    </label>
+    <button on.click={apply_suggestion()}><Icon name={icons.sparkles}/>"Suggest a scheme"</button>
+  </section>
+}
+
+action apply_suggestion() {
+  overlap if running
+
+  before = desk.draft
+  suggested = desk.history.suggestion(desk.priority)
+  if suggested == before {
+    toasts.show("That's the suggested scheme already.")
+    return
+  }
+
+  desk.load(suggested)
+  notice = "This fits the open records best, of all the weights in steps of {suggest.step}%."
+  if await toasts.show_with_button(notice, "Undo") { desk.load(before) }
+}
+
+pub view BestBar() {
+  live weights = desk.draft.weights
+  live best = suggest.best_bar(desk.history.open, @weights, desk.priority).scheme.bar
+
+  <button
+    id="best-bar"
+    class="small"
+    disabled={@best == desk.draft.bar}
+    on.click={desk.set_bar(@best)}
+  >
+    "Best bar for these weights: {@best}"
+  </button>
+}
