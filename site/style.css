@@ -1,6 +1,7 @@
 @import "stet/look";
 @import "./styles/plot.css";
 @import "./styles/controls.css";
+@import "./styles/reveal.css";
 
 @palette { color: #1f6f6b; gray: warm; buttons: ink }
 
@@ -14,6 +15,7 @@
   --lost: light-dark(#b85400, #ffa14a);
   --let-in: light-dark(#7a35c2, #c49bff);
   --right: light-dark(#79b0a9, #47847d);
+  --wax: light-dark(#a3262a, #c9484b);
   --unknown: light-dark(#a39d91, #77726a);
 }
 

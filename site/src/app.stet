@@ -4,6 +4,8 @@ import widgets/tooltips
 import ./views/advice { Advice }
 import ./views/controls { Controls }
 import ./views/plot { Plot }
+import ./views/reveal { Reveal }
+import ./views/save_form { SaveForm }
 
 view Page() {
   <div class="page">
@@ -17,9 +19,10 @@ view Page() {
       </hgroup>
     </header>
     <aside class="controls" aria-label="Your scheme">
-      <Controls/><Advice/>
+      <Controls/><Advice/><SaveForm/>
     </aside>
     <main><Plot/></main>
+    <Reveal/>
     <toasts.ToastList/>
     <tooltips.Tooltips/>
   </div>

@@ -1,5 +1,5 @@
-// The page's state: the history, and the scheme that's being tuned to it.
-import ./rules/invent
+// The scheme that's being tuned. It only ever meets the open records.
+import ./archive
 import ./rules/priority { Priority }
 import ./rules/rebalance
 import ./rules/record { Part, Score }
@@ -17,9 +17,8 @@ pub var held: List<Part> = []
 // sliding to 100 and back doesn't wipe out the proportions of the others.
 var grip: (Part, Weights)? = none
 
-pub live history = invent.history(1)
-pub live counts = tally.count(@history.open, @draft)
-pub live counts_today = tally.count(@history.open, today)
+pub live counts = tally.count(archive.history.open, @draft)
+pub live counts_today = tally.count(archive.history.open, today)
 pub live can_hold_more = @held.size < max_held
 
 pub fn set_bar(bar: Score) { @draft = Scheme { ..@draft, bar } }

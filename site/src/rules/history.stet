@@ -1,6 +1,7 @@
 // The service's records, in an open part and a sealed one. `sealed` is private, so this file has
 // all the code that can read it.
 import ./comparison { Comparison }
+import ./dots { Dot }
 import ./logbook { Entry, Logbook }
 import ./priority { Priority }
 import ./record { Record }
@@ -33,7 +34,7 @@ pub proof fn sealed_records_never_influence_a_suggestion(
 }
 
 // How a saved scheme did on the records that it was tuned to, and on those that it wasn't.
-pub data Trial { entry: Entry, open: Comparison, sealed: Comparison }
+pub data Trial { entry: Entry, open: Comparison, sealed: Comparison, sealed_dots: List<Dot> }
 
 // This is the only way to learn what's in the sealed records, and it answers only for the schemes
 // in a logbook.
@@ -49,5 +50,6 @@ pub fn History.trials(self, logbook: Logbook) -> List<Trial> {
     entry,
     open: comparison.compare(@open, entry.scheme, entry.priority),
     sealed: comparison.compare(@sealed, entry.scheme, entry.priority),
+    sealed_dots: dots.stack(@sealed, entry.scheme.weights),
   })
 }

@@ -29,3 +29,6 @@ test "a crowd of sealed records that disagree doesn't move the suggestion" {
   history = History([flat(30, :good), flat(29, :weak)], List.filled(50, flat(70, :weak)))
   expect history.suggestion(:balanced).bar == 30
 }
+
+// The page tests work out the sealed figures for themselves. The page can't call this.
+pub fn peek_at_sealed(history: History) -> List<Record> { history.sealed }

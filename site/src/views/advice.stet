@@ -1,6 +1,7 @@
 // Suggestions, all of which are worked out from the open records.
 import icons { Icon }
 import widgets/toasts
+import ../archive
 import ../desk
 import ../rules/priority { Priority }
 import ../rules/suggest
@@ -21,7 +22,7 @@ action apply_suggestion() {
   overlap if running
 
   before = desk.draft
-  suggested = desk.history.suggestion(desk.priority)
+  suggested = archive.history.suggestion(desk.priority)
   if suggested == before {
     toasts.show("That's the suggested scheme already.")
     return
@@ -34,7 +35,7 @@ action apply_suggestion() {
 
 pub view BestBar() {
   live weights = desk.draft.weights
-  live best = suggest.best_bar(desk.history.open, @weights, desk.priority).scheme.bar
+  live best = suggest.best_bar(archive.history.open, @weights, desk.priority).scheme.bar
 
   <button
     id="best-bar"

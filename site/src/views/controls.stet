@@ -1,5 +1,6 @@
 // The sliders that make up the draft scheme.
 import icons { Icon }
+import ../archive
 import ../desk
 import ../rules/record { Part }
 import ../rules/scheme { today }
@@ -22,7 +23,7 @@ pub view Controls() {
 view WeightSlider(part: Part) {
   live weight = desk.draft.weights.of(part)
   live is_held = desk.held.has(part)
-  live lead = signal.lead_of_good(desk.history.open, part)
+  live lead = signal.lead_of_good(archive.history.open, part)
 
   <div class="slider weight">
     <label for="weight-{part.name}">{part.label}</label>

@@ -1,4 +1,5 @@
 // A chart of both kinds of mistake at every bar, on the same scale of scores as the dots above it.
+import ../archive
 import ../desk
 import ../rules/mistakes { Mistakes }
 import ../rules/record { Score }
@@ -9,9 +10,9 @@ const count_between_rules = 50
 
 pub view Curve() {
   live weights = desk.draft.weights
-  live curve = mistakes.at_each_bar(desk.history.open, @weights)
+  live curve = mistakes.at_each_bar(archive.history.open, @weights)
   live totals = @curve.map(both)
-  live totals_today = mistakes.at_each_bar(desk.history.open, today.weights).map(both)
+  live totals_today = mistakes.at_each_bar(archive.history.open, today.weights).map(both)
   live top = top_rule(@totals + @totals_today)
 
   bar = desk.draft.bar

@@ -1,4 +1,5 @@
 // What the draft scheme does to the open records.
+import ../archive
 import ../desk
 import ../rules/dots
 import ../rules/record { Score }
@@ -10,7 +11,7 @@ import ./words
 
 pub view Plot() {
   live weights = desk.draft.weights
-  live stacked = dots.stack(desk.history.open, @weights)
+  live stacked = dots.stack(archive.history.open, @weights)
 
   <section class="panel" aria-label="Decisions on the open records">
     <Headline/>

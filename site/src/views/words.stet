@@ -1,13 +1,25 @@
 // Puts numbers into words in the same way all over the page.
+import ../rules/record { Part }
+import ../rules/scheme { Scheme }
 
 // Rounds to the nearest whole percent. There's no rate for a group with nobody in it.
 pub fn percent(part: Int, whole: Int) -> Text {
   if whole == 0 { "–" } else { "{(200 * part + whole) / (2 * whole)}%" }
 }
 
+// The same rate, unrounded, for the length of a bar.
+pub fn share(part: Int, whole: Int) -> F64 {
+  if whole == 0 { 0.0 } else { 100.0 * F64(part) / F64(whole) }
+}
+
 pub fn compared_with_today(count: Int, count_today: Int) -> Text {
   if count == count_today { return "the same as today" }
   "{(count - count_today).abs()} {if count < count_today { "fewer" } else { "more" }} than today"
+}
+
+pub fn describe(scheme: Scheme) -> Text {
+  weights = Part.all.map(part => "{part.label} {scheme.weights.of(part)}%")
+  "{weights.join(" · ")} · Bar {scheme.bar}"
 }
 
 pub fn lead(points: Int) -> Text {

@@ -1,0 +1,96 @@
+// How a saved scheme did on the sealed records.
+import widgets/dialog
+import ../archive
+import ../rules/comparison { Comparison, Verdict }
+import ../rules/history { Trial }
+import ../rules/tally { Tally }
+import ./axis { Axis, BarLine }
+import ./lanes { Lanes }
+import ./words
+
+table title(verdict: Verdict) -> Str {
+  :better    => "It holds up on cases it never saw"
+  :worse     => "It does worse than today's scheme"
+  :too_close => "It's too close to call"
+  :no_change => "It does just what today's scheme does"
+}
+
+table reason(verdict: Verdict) -> Str {
+  :better    => "That gain is too large to put down to luck."
+  :worse     => "That loss is too large to put down to luck."
+  :too_close => "Luck alone could account for that."
+  :no_change => "So there's nothing to choose between them."
+}
+
+pub view Reveal() {
+  if archive.shown is some(position) and archive.trials.get(position) is some(trial) {
+    <dialog.Dialog
+      class="reveal"
+      aria-label="Result on the sealed records"
+      on.close={archive.show(none)}
+    >
+      <Summary trial={trial}/>
+      <div class="rates">
+        <Rates title="Open records, which it was tuned to" comparison={trial.open}/>
+        <Rates title="Sealed records" comparison={trial.sealed}/>
+      </div>
+      <div class="plot">
+        <Lanes dots={trial.sealed_dots} bar={trial.entry.scheme.bar} counts={trial.sealed.tally}/>
+        <Axis/>
+        <BarLine bar={trial.entry.scheme.bar}/>
+      </div>
+      <footer>
+        <p class="look">{caution(position)}</p>
+        <button class="primary" on.click={archive.show(none)}>"Back to tuning"</button>
+      </footer>
+    </dialog.Dialog>
+  }
+}
+
+fn caution(position: Size) -> Text {
+  if position == 0 {
+    return "This first look was blind. Tuning flatters a scheme, so quote its sealed figure and not its open one."
+  }
+
+  "This was look {position + 1}. Earlier results may have steered it, so trust it less than the first."
+}
+
+view Summary(trial: Trial) {
+  (entry, verdict, changes) = (trial.entry, trial.sealed.verdict, trial.sealed.changes)
+
+  <hgroup tabindex="-1" autofocus>
+    <p class="which"><b>{entry.name}</b> " · {words.describe(entry.scheme)}"</p>
+    <h2 class="verdict-{verdict.name}">{title(verdict)}</h2>
+    <p class="why">
+      "On the sealed records, it mends {changes.mended()} of today's mistakes and makes "
+      "{changes.broken().with_noun("new one", "new ones")}. {reason(verdict)}"
+      if entry.priority != :balanced { " {entry.priority.label}, as you chose." }
+    </p>
+  </hgroup>
+}
+
+view Rates(title: Str, comparison: Comparison) {
+  <div>
+    <h3>{title}</h3>
+    <Rate label="Today" counts={comparison.today}/>
+    <Rate label="Yours" counts={comparison.tally}/>
+  </div>
+}
+
+// The whole track stands for all the known outcomes.
+view Rate(label: Str, counts: Tally) {
+  <div class="rate">
+    <span>{label}</span>
+    <span class="meter" aria-hidden="true">
+      <i
+        class="good_turned_away"
+        style.width="{words.share(counts.good_turned_away, counts.known())}%"
+      />
+      <i class="weak_passed" style.width="{words.share(counts.weak_passed, counts.known())}%"/>
+    </span>
+    <span class="figure">
+      <b>"{words.percent(counts.wrong(), counts.known())} wrong"</b>
+      " {counts.wrong()} of {counts.known()}"
+    </span>
+  </div>
+}

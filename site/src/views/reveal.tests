@@ -1,0 +1,111 @@
+import test_tabs { BrowserTab, css, open_tab }
+import ../by_hand { todays_weights }
+import ../rules/history { peek_at_sealed }
+import ../rules/invent
+import ../rules/record { Record }
+
+with test_tabs
+
+fn rate(records: [Record], weights: [Int], bar: Int) -> Text {
+  counts = by_hand.six_counts(records, weights, bar)
+  (wrong, known) = (counts[0] + counts[3], counts[..4].sum())
+  "{by_hand.percent(wrong, known)} wrong {wrong} of {known}"
+}
+
+fn save_at_bar(tab: BrowserTab, bar: Int) {
+  tab.type("Passing bar", "{bar}")
+  tab.click("Save and reveal")
+}
+
+test "saving a scheme reveals how it did on the sealed records" {
+  made = invent.history(1)
+  (sealed, suggested) = (peek_at_sealed(made), [15, 40, 35, 10])
+  tab = open_tab("/")
+  tab.click("Suggest a scheme")
+  expect tab.is_visible("400 more records are sealed.") and tab.count(css(".dot")) == 600
+
+  tab.type("Name for this scheme", "  Debug first ")
+  tab.click("Save and reveal")
+  expect tab.count(css(".reveal .dot")) == 400
+  expect tab.texts(css(".which"))
+    == ["Debug first · Coding 15% · Debugging 40% · Design 35% · Communication 10% · Bar 55"]
+  counts = by_hand.six_counts(sealed, suggested, 55)
+  expect tab.texts(css(".reveal .count b")) == counts.map(count => "{count}")
+  expect tab.count(css(".reveal .dot.good_turned_away")) == counts[0]
+  expect tab.count(css(".reveal .dot.weak_passed")) == counts[3]
+  expect tab.texts(css(".rate .figure")) == [
+    rate(made.open, todays_weights, 58), rate(made.open, suggested, 55),
+    rate(sealed, todays_weights, 58), rate(sealed, suggested, 55),
+  ]
+
+  var mended = 0, broken = 0
+  for record in sealed {
+    if record.outcome == :unknown { continue }
+    was_right = (by_hand.hundredths(record, todays_weights) >= 5800) == (record.outcome == :good)
+    is_right = (by_hand.hundredths(record, suggested) >= 5500) == (record.outcome == :good)
+    if is_right and not was_right { mended += 1 }
+    if was_right and not is_right { broken += 1 }
+  }
+
+  expect tab.is_visible("It holds up on cases it never saw")
+  expect tab.has_text(
+    css(".why"),
+    "mends {mended} of today's mistakes and makes {broken} new ones.",
+  )
+}
+
+test "after a look, the sliders and the suggestion still go by the open records alone" {
+  tab = open_tab("/")
+  save_at_bar(tab, 90)
+  expect tab.is_visible("It does worse than today's scheme")
+  tab.press("escape")
+  tab.click("Suggest a scheme")
+  expected = by_hand.six_counts(invent.history(1).open, [15, 40, 35, 10], 55)
+  expect tab.texts(css(".count b")) == expected.map(count => "{count}")
+}
+
+test "each new scheme is another look, but the same one again isn't" {
+  tab = open_tab("/")
+  save_at_bar(tab, 58)
+  expect tab.is_visible("It does just what today's scheme does")
+  expect tab.has_text(css(".look"), "This first look was blind.")
+  tab.click("Back to tuning")
+  tab.type("Passing bar", "59")
+  tab.press_in("Name for this scheme", "enter")
+  expect tab.is_visible("It's too close to call")
+  expect tab.has_text(css(".look"), "This was look 2.")
+    and tab.has_text(css(".which"), "Scheme 2 ·")
+
+  tab.reload()
+  tab.type("Passing bar", "58")
+  tab.click("Saved. See how it did")
+  expect tab.has_text(css(".which"), "Scheme 1 ·")
+  expect tab.is_visible("2 looks at the sealed records.")
+}
+
+test "a verdict keeps the priority that its scheme was saved with" {
+  tab = open_tab("/")
+  tab.type("Which mistake is worse?", "Losing a good one is twice as bad")
+  save_at_bar(tab, 45)
+  tab.click("Back to tuning")
+  tab.type("Which mistake is worse?", "Passing a weak one is twice as bad")
+  tab.click("Saved. See how it did")
+  expect tab.is_visible("It holds up on cases it never saw")
+  expect tab.has_text(css(".why"), "Losing a good one is twice as bad, as you chose.")
+}
+
+test "two tabs add to the same logbook" {
+  (first, second) = (open_tab("/"), open_tab("/"))
+  save_at_bar(first, 40)
+  save_at_bar(second, 41)
+  expect second.has_text(css(".which"), "Scheme 2 ·")
+  expect first.is_visible("2 looks at the sealed records.")
+}
+
+test "a browser that can't save says so, and still counts the look" {
+  tab = open_tab("/")
+  tab.set_storage_full(true)
+  save_at_bar(tab, 40)
+  expect tab.is_visible("Your changes couldn't be saved on this device.")
+  expect tab.is_visible("1 look at the sealed records.")
+}

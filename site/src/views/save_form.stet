@@ -1,0 +1,47 @@
+// Saves the draft, which is what lets it meet the sealed records.
+import icons { Icon }
+import ../archive
+import ../desk
+
+pub view SaveForm() {
+  var name = ""
+  live position = archive.logbook.find(desk.draft)
+  live looks = archive.logbook.entries.size
+
+  fn save() {
+    if @position is not none { return archive.show(@position) }
+    archive.save(@name, desk.draft, desk.priority)
+    @name = ""
+  }
+
+  sealed_count = archive.history.sealed_count()
+
+  <form class="panel envelope" aria-label="Save" on.submit={save()}>
+    <div class="seal-note">
+      <span class="seal" class.broken={@looks > 0}>
+        <Icon name={if @looks == 0 { icons.lock } else { icons.lock_open }}/>
+      </span>
+      <p>
+        if @looks == 0 {
+          <b>"{sealed_count} more records are sealed."</b> " Save a scheme to try it on them."
+        } else {
+          <b>"{@looks.with_noun("look", "looks")} at the sealed records."</b>
+          " Only saved schemes meet them."
+        }
+      </p>
+    </div>
+    <div class="save-row">
+      if @position is none {
+        <input
+          aria-label="Name for this scheme"
+          maxlength="40"
+          placeholder={archive.default_name}
+          value={edit @name}
+        />
+      }
+      <button class="primary">
+        if @position is none { "Save and reveal" } else { "Saved. See how it did" }
+      </button>
+    </div>
+  </form>
+}
