@@ -1,0 +1,24 @@
+// Reads the page back, for the tests of several views.
+import test_tabs { BrowserTab, css }
+import ./by_hand
+import ./rules/invent
+
+pub fn expect_plot(tab: BrowserTab, weights: [Int], bar: Int) {
+  expected = by_hand.six_counts(invent.history(1).open, weights, bar)
+  expect tab.texts(css("#plot .count b")) == expected.map(count => "{count}")
+  expect [
+    tab.count(css("#plot .lane-good .dot.good_turned_away")),
+    tab.count(css("#plot .lane-good .dot.good_passed")),
+    tab.count(css("#plot .lane-weak .dot.weak_turned_away")),
+    tab.count(css("#plot .lane-weak .dot.weak_passed")),
+    tab.count(css("#plot .lane-unknown .dot.unknown_turned_away")),
+    tab.count(css("#plot .lane-unknown .dot.unknown_passed")),
+  ].list() == expected
+  expect tab.texts(css("#plot .bar-line")) == ["Bar {bar}"]
+}
+
+pub fn weights_shown(tab: BrowserTab) -> List<Int> {
+  sliders = ["Coding", "Debugging", "Design", "Communication"].map(label => tab.value(label))
+  expect tab.texts(css(".weight .value")) == sliders.map(value => "{value}%")
+  sliders.filter_map(value => value.to_int())
+}

@@ -1,0 +1,51 @@
+import test_tabs { css, open_tab }
+import ../by_hand
+import ../reading { expect_plot, weights_shown }
+import ../rules/invent
+
+with test_tabs
+
+fn cost(weights: [Int], bar: Int, per_good: Int, per_weak: Int) -> Int {
+  open = invent.history(1).open
+  per_good * by_hand.turned_away(open, :good, weights, bar)
+    + per_weak * by_hand.passed(open, :weak, weights, bar)
+}
+
+test "the best bar is the one that costs least, by which mistake is worse" {
+  tab = open_tab("/")
+  tab.type("Coding", "10")
+  for (choice, per_good, per_weak) in [
+    ("Both are as bad", 1, 1),
+    ("Losing a good one is twice as bad", 2, 1),
+    ("Passing a weak one is twice as bad", 1, 2),
+  ] {
+    tab.type("Passing bar", "0")
+    tab.type("Which mistake is worse?", choice)
+    tab.click(css("#best-bar"))
+    bar = tab.value("Passing bar").to_int() else panic("the bar is a number")
+    costs = List.filled_by(101, other => cost([10, 18, 27, 45], other, per_good, per_weak))
+    expect costs.min() == costs[bar]
+    expect tab.is_disabled("Best bar for these weights: {bar}")
+  }
+}
+
+test "a suggestion goes on the sliders, and one Undo takes it off though it was asked for twice" {
+  tab = open_tab("/")
+  tab.type("Coding", "10")
+  tab.click("Suggest a scheme")
+  expect weights_shown(tab) == [15, 40, 35, 10]
+  expect_plot(tab, [15, 40, 35, 10], 55)
+
+  tab.click("Suggest a scheme")
+  expect tab.is_visible("That's the suggested scheme already.")
+  tab.click("Undo")
+  expect_plot(tab, [10, 18, 27, 45], 58)
+}
+
+test "the suggestion follows which mistake is worse" {
+  tab = open_tab("/")
+  tab.type("Which mistake is worse?", "Passing a weak one is twice as bad")
+  tab.click("Suggest a scheme")
+  bar = tab.value("Passing bar").to_int() else panic("the bar is a number")
+  expect cost(weights_shown(tab), bar, 1, 2) < cost([15, 40, 35, 10], 55, 1, 2)
+}

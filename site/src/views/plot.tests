@@ -1,0 +1,118 @@
+import test_tabs { BrowserTab, css, open_blank_tab, open_tab }
+import ../by_hand { todays_weights }
+import ../reading { expect_plot }
+import ../rules/invent
+
+with test_tabs
+
+test "the counts and the dots follow the bar, out to both ends" {
+  tab = open_tab("/")
+  expect_plot(tab, todays_weights, 58)
+  for bar in [0, 47, 100] {
+    tab.type("Passing bar", "{bar}")
+    expect_plot(tab, todays_weights, bar)
+  }
+}
+
+test "the headline gives both mistakes, and leaves the unknown out of right and wrong" {
+  tab = open_tab("/")
+  tab.type("Passing bar", "70")
+  now = by_hand.six_counts(invent.history(1).open, todays_weights, 70)
+  before = by_hand.six_counts(invent.history(1).open, todays_weights, 58)
+  (right, wrong) = (now[1] + now[2], now[0] + now[3])
+
+  expect tab.texts(css(".headline h2"))
+    == ["Turns away {now[0]} good candidates and passes {now[3]} weak ones"]
+  expect tab.texts(css(".headline p")) == [
+    "That's {right} right and {wrong} wrong, {wrong - before[0] - before[3]} more than today. "
+      + "The {now[4] + now[5]} with no known outcome count as neither.",
+  ]
+  expect tab.texts(css("#pass-rate")) == [
+    "Passes {by_hand.percent(now[1] + now[3] + now[5], 600)} of candidates. "
+      + "Today passes {by_hand.percent(before[1] + before[3] + before[5], 600)}.",
+  ]
+}
+
+fn line(tab: BrowserTab, selector: Str) -> Text {
+  tab.attribute(css(selector), "points") else panic("a line has points")
+}
+
+test "the curves give the mistakes at every bar" {
+  tab = open_tab("/")
+  tab.type("Coding", "10")
+  open = invent.history(1).open
+  var lost = List<Text>(), let_in = List<Text>(), both = List<Text>(), both_today = List<Text>()
+  for bar in 0..=100 {
+    now = by_hand.six_counts(open, [10, 18, 27, 45], bar)
+    before = by_hand.six_counts(open, todays_weights, bar)
+    lost.push("{bar * 10},{-now[0]}")
+    let_in.push("{bar * 10},{-now[3]}")
+    both.push("{bar * 10},{-now[0] - now[3]}")
+    both_today.push("{bar * 10},{-before[0] - before[3]}")
+  }
+
+  expect line(tab, ".good_turned_away polyline") == lost.join(" ")
+  expect line(tab, ".weak_passed polyline") == let_in.join(" ")
+  expect line(tab, "polyline.total") == both.join(" ")
+  expect line(tab, "polyline.total-today") == both_today.join(" ")
+}
+
+// Where a bar stands, in pixels from the plot's left edge.
+fn x_of(tab: BrowserTab, bar: Int) -> F64 {
+  tab.bounding_box(css("#plot")).width * F64(bar) / 101.0
+}
+
+test "the bar follows a drag, stops at the ends, and stays where it's dropped" {
+  tab = open_tab("/")
+  tab.point_at(css("#plot"), x_of(tab, 30), 100.0)
+  expect tab.value("Passing bar") == "58"
+  tab.pointer_down()
+  expect tab.value("Passing bar") == "30"
+  tab.point_at(css("#plot"), -50.0, 100.0)
+  expect tab.value("Passing bar") == "0"
+  tab.point_at(css("#plot"), x_of(tab, 66), 100.0)
+  tab.pointer_up()
+  tab.point_at(css("#plot"), x_of(tab, 20), 100.0)
+  expect_plot(tab, todays_weights, 66)
+}
+
+test "a finger that scrolls over the plot leaves the bar alone, and one that slides moves it" {
+  tab = open_blank_tab()
+  tab.add_touch_screen()
+  tab.visit("/")
+  tab.finger_down(css("#plot"), x_of(tab, 30), 200.0)
+  for y in [195.0, 150.0, 80.0] { tab.finger_move(css("#plot"), x_of(tab, 30), y) }
+  tab.finger_up()
+  expect tab.value("Passing bar") == "58"
+
+  tab.finger_down(css("#plot"), x_of(tab, 30), 200.0)
+  for bar in [35, 40] { tab.finger_move(css("#plot"), x_of(tab, bar), 200.0) }
+  tab.finger_up()
+  expect tab.value("Passing bar") == "40"
+}
+
+test "the dots and the markers are drawn in the right places" {
+  tab = open_tab("/")
+  bar = tab.bounding_box(css("#plot .bar-line"))
+  curve = tab.bounding_box(css(".curve"))
+  top = tab.texts(css(".rule")).last()?.to_float() else panic("the scale has a top")
+  counts = by_hand.six_counts(invent.history(1).open, todays_weights, 58)
+  for (kind, count) in [
+    ("good_turned_away", counts[0]),
+    ("weak_passed", counts[3]),
+    ("total", counts[0] + counts[3]),
+  ] {
+    marker = tab.bounding_box(css(".marker.{kind}"))
+    expect (marker.x + marker.width / 2.0 - bar.x - 1.0).abs() < 1.0
+    expect (
+      marker.y + marker.height / 2.0 - curve.y - curve.height * (1.0 - F64(count) / top)
+    ).abs() < 1.0
+  }
+
+  for index, record in invent.history(1).open.filter(record => record.outcome == :good)[..12] {
+    dot = tab.bounding_box(css(".lane-good .dot:nth-of-type({index + 1})"))
+    column = by_hand.hundredths(record, todays_weights) / 100
+    expect (dot.x + dot.width / 2.0 - bar.x - 1.0 - (x_of(tab, 2 * (column - 58) + 1) / 2.0)).abs()
+      < 1.0
+  }
+}
