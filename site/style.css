@@ -2,6 +2,7 @@
 @import "./styles/plot.css";
 @import "./styles/controls.css";
 @import "./styles/reveal.css";
+@import "./styles/tables.css";
 
 @palette { color: #1f6f6b; gray: warm; buttons: ink }
 

@@ -6,6 +6,7 @@ import ./views/controls { Controls }
 import ./views/plot { Plot }
 import ./views/reveal { Reveal }
 import ./views/save_form { SaveForm }
+import ./views/set_table { SetTable }
 
 view Page() {
   <div class="page">
@@ -21,7 +22,7 @@ view Page() {
     <aside class="controls" aria-label="Your scheme">
       <Controls/><Advice/><SaveForm/>
     </aside>
-    <main><Plot/></main>
+    <main><Plot/><SetTable/></main>
     <Reveal/>
     <toasts.ToastList/>
     <tooltips.Tooltips/>

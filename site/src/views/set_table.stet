@@ -1,0 +1,87 @@
+// The pass rate of each question set.
+import fields
+import extra/data_table
+import ../archive
+import ../desk
+import ../rules/question_sets
+import ../rules/record { QuestionSet, Record }
+import ../rules/scheme { Scheme, today }
+import ./words
+
+data Row {
+  name: Text,
+  taken: Int,
+  passed: Int,
+  passed_today: Int,
+  rate: F64,
+  rate_today: F64,
+  good_turned_away: Int,
+  weak_passed: Int,
+}
+
+Row is fields.Fields
+
+fn row_for(set: QuestionSet, records: [Record], draft: Scheme) -> Row {
+  counts = question_sets.count(records, draft, set)
+  passed_today = question_sets.count(records, today, set).passed()
+  Row {
+    name: set.label,
+    taken: counts.total(),
+    passed: counts.passed(),
+    passed_today,
+    rate: words.share(counts.passed(), counts.total()),
+    rate_today: words.share(passed_today, counts.total()),
+    good_turned_away: counts.good_turned_away,
+    weak_passed: counts.weak_passed,
+  }
+}
+
+fn Row.percent(self) -> Text { words.percent(@passed, @taken) }
+
+pub view SetTable() {
+  live rows = QuestionSet.all.map(set => row_for(set, archive.history.open, desk.draft))
+  live columns = [
+    data_table.column("name", "Question set"),
+    data_table.column("rate", "Pass rate", cell_class: "pass-rate"),
+    data_table.column("rate_today", "Today"),
+    data_table.column("good_turned_away", "Good turned away", cell_class: "good_turned_away"),
+    data_table.column("weak_passed", "Weak passed", cell_class: "weak_passed"),
+  ]
+  live table = data_table.table(@rows, row => row.name, @columns)
+
+  <section id="sets" class="panel">
+    <hgroup>
+      <h2>"Pass rates by question set"</h2>
+      <p>{widest_gap(@rows)}</p>
+    </hgroup>
+    <data_table.Table table={@table} label="Question sets">
+      view cell(row, field) {
+        match field {
+          "rate" => <PassRate row={row}/>
+          "rate_today" => "{words.percent(row.passed_today, row.taken)}"
+          else => "{@table.cell_text(row, field)}"
+        }
+      }
+    </data_table.Table>
+  </section>
+}
+
+view PassRate(row: Row) {
+  <span class="gauge">
+    <span class="meter" aria-hidden="true">
+      <i style.width="{row.rate}%"/>
+      <i class="notch" style.left="{row.rate_today}%"/>
+    </span>
+    <b>{row.percent()}</b>
+    " "
+    <small>"{row.passed} of {row.taken}"</small>
+  </span>
+}
+
+fn widest_gap(rows: [Row]) -> Text {
+  easiest = rows.max_by(row => row.rate) else return ""
+  hardest = rows.min_by(row => row.rate) else return ""
+  if easiest.percent() == hardest.percent() { return "Every set passes {easiest.percent()}." }
+  "{easiest.name} passes {easiest.percent()} and {hardest.name} only {hardest.percent()}. "
+    + "Sets are dealt at random, so a wide gap comes from the questions and not the candidates."
+}

@@ -1,0 +1,39 @@
+import test_tabs { css, open_tab }
+import ../by_hand { todays_weights }
+import ../rules/invent
+
+with test_tabs
+
+test "each question set shows its own pass rate and mistakes" {
+  tab = open_tab("/")
+  tab.click("Suggest a scheme")
+  var cells = List<Text>(), rates = List<(F64, Text, Text)>()
+  for set in QuestionSet.all {
+    records = invent.history(1).open.filter(record => record.question_set == set)
+    now = by_hand.six_counts(records, [15, 40, 35, 10], 55)
+    passed = now[1] + now[3] + now[5]
+    passed_today = records.count(record => by_hand.hundredths(record, todays_weights) >= 5800)
+    percent = by_hand.percent(passed, records.size)
+    cells.extend([
+      set.label,
+      "{percent} {passed} of {records.size}",
+      by_hand.percent(passed_today, records.size),
+      "{now[0]}",
+      "{now[3]}",
+    ])
+    rates.push((F64(passed) / F64(records.size), set.label, percent))
+  }
+
+  expect tab.texts(css("#sets tbody td")) == cells
+  rates.sort_by(rate => rate.0)
+  expect tab.has_text(
+    css("#sets hgroup"),
+    "{rates[4].1} passes {rates[4].2} and {rates[0].1} only {rates[0].2}.",
+  )
+}
+
+test "no set is singled out when they all pass the same share" {
+  tab = open_tab("/")
+  tab.type("Passing bar", "0")
+  expect tab.texts(css("#sets hgroup p")) == ["Every set passes 100%."]
+}

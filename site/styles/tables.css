@@ -1,0 +1,9 @@
+.panel tr { --row-background: var(--sheet) }
+.panel td.good_turned_away { color: var(--lost); font-weight: 600 }
+.panel td.weak_passed { color: var(--let-in); font-weight: 600 }
+
+.panel td.pass-rate { width: 45% }
+.gauge { display: grid; grid-template-columns: minmax(4rem, 1fr) 2.8rem 4.8rem; align-items: center; gap: 0.4rem; width: 100% }
+.gauge .meter { color: var(--primary) }
+.gauge small { color: var(--muted-foreground) }
+.meter .notch { position: absolute; inset-block: -0.25rem; width: 2px; translate: -50%; color: var(--unknown) }
