@@ -3,6 +3,7 @@ import widgets/toasts
 import widgets/tooltips
 import ./views/advice { Advice }
 import ./views/controls { Controls }
+import ./views/logbook_table { LogbookTable }
 import ./views/plot { Plot }
 import ./views/reveal { Reveal }
 import ./views/save_form { SaveForm }
@@ -22,7 +23,7 @@ view Page() {
     <aside class="controls" aria-label="Your scheme">
       <Controls/><Advice/><SaveForm/>
     </aside>
-    <main><Plot/><SetTable/></main>
+    <main><Plot/><SetTable/><LogbookTable/></main>
     <Reveal/>
     <toasts.ToastList/>
     <tooltips.Tooltips/>

@@ -7,3 +7,6 @@
 .gauge .meter { color: var(--primary) }
 .gauge small { color: var(--muted-foreground) }
 .meter .notch { position: absolute; inset-block: -0.25rem; width: 2px; translate: -50%; color: var(--unknown) }
+
+.saved-name b { overflow-wrap: anywhere }
+.saved-name small { display: block; color: var(--muted-foreground); font-size: 0.78rem; font-weight: 400 }

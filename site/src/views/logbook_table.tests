@@ -1,0 +1,58 @@
+import test_tabs { BrowserTab, css, open_tab }
+import ../by_hand { todays_weights }
+import ../reading { expect_plot }
+import ../rules/history { peek_at_sealed }
+import ../rules/invent
+import ../rules/record { Record }
+
+with test_tabs
+
+fn rate(records: [Record], weights: [Int], bar: Int) -> Text {
+  counts = by_hand.six_counts(records, weights, bar)
+  by_hand.percent(counts[0] + counts[3], counts[..4].sum())
+}
+
+fn save_two(tab: BrowserTab) {
+  for step in ["Suggest a scheme", "Save and reveal", "Back to tuning", "Back to today's"] {
+    tab.click(step)
+  }
+
+  tab.type("Passing bar", "80")
+  tab.type("Name for this scheme", "<b>Strict")
+  for step in ["Save and reveal", "Back to tuning"] { tab.click(step) }
+}
+
+test "the logbook lists each look, the newest first" {
+  made = invent.history(1)
+  sealed = peek_at_sealed(made)
+  tab = open_tab("/")
+  expect tab.has_text(css("#logbook"), "the seal is unbroken")
+    and not tab.has_text(css("#logbook"), "%")
+
+  save_two(tab)
+  expect tab.texts(css("#logbook tbody td:not(:last-child)")) == [
+    "<b>Strict Coding 50% · Debugging 10% · Design 15% · Communication 25% · Bar 80",
+    "2",
+    rate(made.open, todays_weights, 80),
+    rate(sealed, todays_weights, 80),
+    "Worse",
+    "Scheme 1 Coding 15% · Debugging 40% · Design 35% · Communication 10% · Bar 55",
+    "1",
+    rate(made.open, [15, 40, 35, 10], 55),
+    rate(sealed, [15, 40, 35, 10], 55),
+    "Better",
+  ]
+  expect tab.texts(css("#logbook hgroup p")) == [
+    "Today's scheme gets {rate(made.open, todays_weights, 58)} of the known outcomes wrong in the "
+      + "open records, and {rate(sealed, todays_weights, 58)} in the sealed ones.",
+  ]
+}
+
+test "a saved scheme can be loaded, and its result opened again" {
+  tab = open_tab("/")
+  save_two(tab)
+  tab.click("Load look 1")
+  expect_plot(tab, [15, 40, 35, 10], 55)
+  tab.click("Result of look 2")
+  expect tab.texts(css(".which b")) == ["<b>Strict"]
+}
