@@ -54,3 +54,5 @@ main { display: grid; grid-template-columns: minmax(0, 1fr); gap: 1rem }
 .panel h2 { margin: 0; font: 600 1.25rem/1.25 var(--font-heading) }
 .panel hgroup p { max-width: none; color: var(--muted-foreground) }
 .panel > header, .panel > footer { display: flex; flex-wrap: wrap; align-items: center; justify-content: space-between; gap: 0.3rem }
+
+.tip { max-width: min(26rem, 90vw); white-space: pre-line; pointer-events: none }

@@ -2,6 +2,7 @@
 import widgets/toasts
 import widgets/tooltips
 import ./views/advice { Advice }
+import ./views/candidate_table { CandidateTable }
 import ./views/controls { Controls }
 import ./views/logbook_table { LogbookTable }
 import ./views/plot { Plot }
@@ -23,9 +24,9 @@ view Page() {
     <aside class="controls" aria-label="Your scheme">
       <Controls/><Advice/><SaveForm/>
     </aside>
-    <main><Plot/><SetTable/><LogbookTable/></main>
+    <main><Plot/><SetTable/><LogbookTable/><CandidateTable/></main>
     <Reveal/>
     <toasts.ToastList/>
-    <tooltips.Tooltips/>
+    <tooltips.Tooltips popup_class="tip"/>
   </div>
 }

@@ -18,7 +18,8 @@ pub fn expect_plot(tab: BrowserTab, weights: [Int], bar: Int) {
 }
 
 pub fn weights_shown(tab: BrowserTab) -> List<Int> {
-  sliders = ["Coding", "Debugging", "Design", "Communication"].map(label => tab.value(label))
+  sliders =
+    ["Coding", "Debugging", "Design", "Communication"].map(label => tab.value("{label} weight"))
   expect tab.texts(css(".weight .value")) == sliders.map(value => "{value}%")
   sliders.filter_map(value => value.to_int())
 }

@@ -4,9 +4,14 @@
 
 .panel td.pass-rate { width: 45% }
 .gauge { display: grid; grid-template-columns: minmax(4rem, 1fr) 2.8rem 4.8rem; align-items: center; gap: 0.4rem; width: 100% }
-.gauge .meter { color: var(--primary) }
+.gauge .meter { color: var(--primary-text) }
 .gauge small { color: var(--muted-foreground) }
-.meter .notch { position: absolute; inset-block: -0.25rem; width: 2px; translate: -50%; color: var(--unknown) }
+.meter .notch { position: absolute; inset-block: -0.25rem; width: 2px; translate: -50%; color: var(--foreground) }
 
 .saved-name b { overflow-wrap: anywhere }
 .saved-name small { display: block; color: var(--muted-foreground); font-size: 0.78rem; font-weight: 400 }
+
+#candidates table { font-size: 0.87rem }
+#candidates :is(th, td) { padding-inline: 0.45rem }
+.decision:is(.good_turned_away, .weak_passed) { font-weight: 600 }
+.decision:is(.unknown_passed, .unknown_turned_away) { color: var(--muted-foreground) }

@@ -13,7 +13,7 @@ fn cost(weights: [Int], bar: Int, per_good: Int, per_weak: Int) -> Int {
 
 test "the best bar is the one that costs least, by which mistake is worse" {
   tab = open_tab("/")
-  tab.type("Coding", "10")
+  tab.type("Coding weight", "10")
   for (choice, per_good, per_weak) in [
     ("Both are as bad", 1, 1),
     ("Losing a good one is twice as bad", 2, 1),
@@ -31,7 +31,7 @@ test "the best bar is the one that costs least, by which mistake is worse" {
 
 test "a suggestion goes on the sliders, and one Undo takes it off though it was asked for twice" {
   tab = open_tab("/")
-  tab.type("Coding", "10")
+  tab.type("Coding weight", "10")
   tab.click("Suggest a scheme")
   expect weights_shown(tab) == [15, 40, 35, 10]
   expect_plot(tab, [15, 40, 35, 10], 55)

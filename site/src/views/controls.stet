@@ -41,6 +41,7 @@ view WeightSlider(part: Part) {
     <div class="track" style.--today="{today.weights.of(part)}">
       <input
         id="weight-{part.name}"
+        aria-label="{part.label} weight"
         type="range"
         min="0"
         max="100"

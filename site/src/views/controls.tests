@@ -7,7 +7,7 @@ with test_tabs
 
 test "moving a weight moves the others, and the plot follows" {
   tab = open_tab("/")
-  tab.type("Coding", "10")
+  tab.type("Coding weight", "10")
   expect weights_shown(tab) == [10, 18, 27, 45]
   expect_plot(tab, [10, 18, 27, 45], 58)
 
@@ -18,34 +18,34 @@ test "moving a weight moves the others, and the plot follows" {
 
 test "sliding a weight to the top and back loses nothing" {
   tab = open_tab("/")
-  for value in ["99", "100", "3", "15"] { tab.type("Design", value) }
+  for value in ["99", "100", "3", "15"] { tab.type("Design weight", value) }
   expect weights_shown(tab) == [50, 10, 15, 25]
 }
 
 test "a held weight stays, and a slider that's pushed past the rest comes back" {
   tab = open_tab("/")
-  tab.type("Coding", "10")
+  tab.type("Coding weight", "10")
   tab.click("Hold Design")
-  expect tab.is_disabled("Design")
+  expect tab.is_disabled("Design weight")
   for value in ["90", "95"] {
-    tab.type("Coding", value)
+    tab.type("Coding weight", value)
     expect weights_shown(tab) == [73, 0, 27, 0]
   }
 
   tab.click("Hold Coding")
   expect tab.is_disabled("Hold Debugging")
   tab.click("Hold Design")
-  tab.type("Debugging", "7")
+  tab.type("Debugging weight", "7")
   expect weights_shown(tab) == [73, 7, 20, 0]
 }
 
 test "going back to today's scheme lets go of the holds and of the last slide" {
   tab = open_tab("/")
-  tab.type("Design", "60")
+  tab.type("Design weight", "60")
   tab.click("Hold Design")
-  tab.type("Coding", "0")
+  tab.type("Coding weight", "0")
   tab.click("Back to today's")
-  tab.type("Coding", "10")
+  tab.type("Coding weight", "10")
   expect weights_shown(tab) == [10, 18, 27, 45]
 }
 

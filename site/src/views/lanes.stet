@@ -17,14 +17,15 @@ table caption(decision: Decision) -> Str {
   :unknown_turned_away => "unknown, turned away"
 }
 
-pub view Lanes(dots: List<Dot>, bar: Score, counts: Tally) {
+// `tips` has what a dot says when it's pointed at, by its record's id.
+pub view Lanes(dots: List<Dot>, bar: Score, counts: Tally, tips: Map<Int, Text> = Map()) {
   for outcome in Outcome.all {
     <div class="lane lane-{outcome.name}" style.--bar="{axis.percent_across(bar)}%">
       <div class="counts">
         <Count decision={decision_for(outcome, false)} counts={counts}/>
         <Count decision={decision_for(outcome, true)} counts={counts}/>
       </div>
-      <Dots dots={dots.filter(dot => dot.outcome == outcome)} bar={bar}/>
+      <Dots dots={dots.filter(dot => dot.outcome == outcome)} bar={bar} tips={tips}/>
     </div>
   }
 }
@@ -33,7 +34,7 @@ view Count(decision: Decision, counts: Tally) {
   <p class="count {decision.name}"><b>"{counts.of(decision)}"</b> " " {caption(decision)}</p>
 }
 
-view Dots(dots: List<Dot>, bar: Score) {
+view Dots(dots: List<Dot>, bar: Score, tips: Map<Int, Text>) {
   // The dots overlap where that's the only way for the tallest column to fit.
   live top_level = dots.map(dot => dot.level).max() else 0
   live spacing = min(9.0, F64(lane_height - 14) / F64(max(@top_level, 1)))
@@ -45,6 +46,7 @@ view Dots(dots: List<Dot>, bar: Score) {
       <circle
         class="dot {decision_for(dot.outcome, dot.column >= bar).name}"
         r={dot_radius}
+        data-tip={tips.get(dot.id)}
         style.translate="{x}px {y}px"
       />
     }

@@ -12,11 +12,12 @@ import ./words
 pub view Plot() {
   live weights = desk.draft.weights
   live stacked = dots.stack(archive.history.open, @weights)
+  live tips = Map.of(archive.history.open, record => (record.id, words.introduce(record)))
 
   <section class="panel" aria-label="Decisions on the open records">
     <Headline/>
     <BarDragArea>
-      <Lanes dots={@stacked} bar={desk.draft.bar} counts={desk.counts}/>
+      <Lanes dots={@stacked} bar={desk.draft.bar} counts={desk.counts} tips={@tips}/>
       <Axis/>
       <Curve/>
       <BarLine bar={desk.draft.bar}/>

@@ -39,7 +39,7 @@ fn line(tab: BrowserTab, selector: Str) -> Text {
 
 test "the curves give the mistakes at every bar" {
   tab = open_tab("/")
-  tab.type("Coding", "10")
+  tab.type("Coding weight", "10")
   open = invent.history(1).open
   var lost = List<Text>(), let_in = List<Text>(), both = List<Text>(), both_today = List<Text>()
   for bar in 0..=100 {

@@ -1,5 +1,5 @@
 // Puts numbers into words in the same way all over the page.
-import ../rules/record { Part }
+import ../rules/record { Part, Record }
 import ../rules/scheme { Scheme }
 
 // Rounds to the nearest whole percent. There's no rate for a group with nobody in it.
@@ -20,6 +20,11 @@ pub fn compared_with_today(count: Int, count_today: Int) -> Text {
 pub fn describe(scheme: Scheme) -> Text {
   weights = Part.all.map(part => "{part.label} {scheme.weights.of(part)}%")
   "{weights.join(" · ")} · Bar {scheme.bar}"
+}
+
+pub fn introduce(record: Record) -> Text {
+  scores = Part.all.map(part => "{part.label} {record.scores.of(part)}")
+  "{record.name}, {record.question_set.label}:\n{scores.join(", ")}"
 }
 
 pub fn lead(points: Int) -> Text {
