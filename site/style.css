@@ -35,7 +35,8 @@ html, body { background: var(--paper) }
   padding: 1.1rem 1.5rem 3rem;
 }
 
-.masthead { grid-column: 1 / -1 }
+.masthead { display: flex; grid-column: 1 / -1; align-items: center; justify-content: space-between; gap: 1rem }
+.masthead button { flex: none }
 .masthead h1 { font-size: 1.8rem; font-weight: 600 }
 .masthead p { max-width: none; color: var(--muted-foreground) }
 

@@ -23,4 +23,10 @@ pub fn save(typed_name: Str, scheme: Scheme, priority: Priority) {
   @shown = @stored.change(it => it.save(entry))
 }
 
+// The logbook goes with its history, so the new one starts with its seal unbroken.
+pub fn start_next_history() {
+  @stored.change(it => it = Logbook(it.history_number +% 1))
+  @shown = none
+}
+
 pub fn show(position: Size?) { @shown = position }

@@ -1,4 +1,5 @@
 // The scheme that's being tuned. It only ever meets the open records.
+import storage
 import ./archive
 import ./rules/priority { Priority }
 import ./rules/rebalance
@@ -9,8 +10,14 @@ import ./rules/tally
 // Two weights have to stay free, since neither could move without the other.
 const max_held = 2
 
-pub var draft = today
-pub var priority = Priority.balanced
+// Each tab has its own, so two schemes can be tuned side by side.
+live stored_draft = storage.slot("draft", today, area: :session, shows_notice: false)
+
+live stored_priority =
+  storage.slot("priority", Priority.balanced, area: :session, shows_notice: false)
+
+pub live draft = @stored_draft.value
+pub live priority = @stored_priority.value
 pub var held: List<Part> = []
 
 // The slider that moved last, and the weights from before it did. Each move starts from those, so
@@ -21,9 +28,9 @@ pub live counts = tally.count(archive.history.open, @draft)
 pub live counts_today = tally.count(archive.history.open, today)
 pub live can_hold_more = @held.size < max_held
 
-pub fn set_bar(bar: Score) { @draft = Scheme { ..@draft, bar } }
+pub fn set_bar(bar: Score) { @stored_draft.set(Scheme { ..@draft, bar }) }
 
-pub fn set_priority(chosen: Priority) { @priority = chosen }
+pub fn set_priority(chosen: Priority) { @stored_priority.set(chosen) }
 
 pub fn set_weight(part: Part, wanted: Percent) {
   start = if @grip is some((gripped, weights)) and gripped == part {
@@ -33,7 +40,7 @@ pub fn set_weight(part: Part, wanted: Percent) {
   }
 
   @grip = (part, start)
-  @draft = Scheme { ..@draft, weights: rebalance.move(start, part, wanted, @held) }
+  @stored_draft.set(Scheme { ..@draft, weights: rebalance.move(start, part, wanted, @held) })
 }
 
 pub fn toggle_hold(part: Part) {
@@ -46,4 +53,7 @@ pub fn toggle_hold(part: Part) {
 }
 
 // Puts a whole scheme on the sliders.
-pub fn load(scheme: Scheme) { (@draft, @held, @grip) = (scheme, [], none) }
+pub fn load(scheme: Scheme) {
+  @stored_draft.set(scheme)
+  (@held, @grip) = ([], none)
+}

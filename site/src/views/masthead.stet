@@ -1,0 +1,44 @@
+// The top of the page, which says what it's for and can start another history.
+import icons { Icon }
+import widgets/dialog
+import widgets/toasts
+import ../archive
+import ../desk
+import ../rules/scheme { today }
+
+pub view Masthead() {
+  <header class="masthead">
+    <hgroup>
+      <h1>"Scorecard calibration"</h1>
+      <p>
+        "Each dot is a made-up interview. "
+        <b>"Good"</b>
+        " candidates went on to win a client's final round, and "
+        <b>"weak"</b> " ones lost it. Can you tell them apart better than today's scheme?"
+      </p>
+    </hgroup>
+    <button class="ghost" on.click={start_new_history()}>
+      <Icon name={icons.dices}/>"New history"
+    </button>
+  </header>
+}
+
+action start_new_history() {
+  skip if running
+
+  saved = archive.logbook.entries.size
+  if saved > 0 {
+    detail = "You'll get fresh records and an unbroken seal, and lose {saved.with_noun("saved scheme", "saved schemes")}."
+    is_sure = await dialog.confirm(
+      "Start a new history?",
+      detail: detail,
+      accept: "Start over",
+      is_destructive: true,
+    )
+    if not is_sure { return }
+  }
+
+  archive.start_next_history()
+  desk.load(today)
+  toasts.show("This is history {archive.history_number}. Its clients reward different things.")
+}

@@ -1,0 +1,44 @@
+import test_tabs { BrowserTab, css, open_tab }
+import ../by_hand { todays_weights }
+import ../reading { expect_plot }
+import ../rules/invent
+
+with test_tabs
+
+fn expect_fresh_history(tab: BrowserTab, number: Int) {
+  expected = by_hand.six_counts(invent.history(number).open, todays_weights, 58)
+  expect tab.texts(css(".count b")) == expected.map(count => "{count}")
+  expect tab.is_visible("400 more records are sealed.")
+}
+
+test "a new history asks before it erases saved schemes" {
+  tab = open_tab("/")
+  for step in ["Suggest a scheme", "Save and reveal", "Back to tuning", "New history", "Cancel"] {
+    tab.click(step)
+  }
+
+  expect tab.is_visible("1 look at the sealed records.")
+  expect_plot(tab, [15, 40, 35, 10], 55)
+
+  tab.click("New history")
+  tab.click("Start over")
+  expect tab.is_visible("This is history 2. Its clients reward different things.")
+  expect_fresh_history(tab, 2)
+  tab.reload()
+  expect_fresh_history(tab, 2)
+
+  // With nothing to lose, it doesn't ask.
+  tab.click("New history")
+  expect_fresh_history(tab, 3)
+}
+
+test "a new history in another tab closes a result that belonged to the old one" {
+  (first, second) = (open_tab("/"), open_tab("/"))
+  first.click("Save and reveal")
+  expect first.is_visible(css(".reveal"))
+  second.click("New history")
+  second.click("Start over")
+  expect_fresh_history(first, 2)
+  second.click("Save and reveal")
+  expect not first.is_visible(css(".reveal"))
+}
