@@ -3,6 +3,7 @@
 @import "./styles/controls.css";
 @import "./styles/reveal.css";
 @import "./styles/tables.css";
+@import "./styles/narrow.css";
 
 @palette { color: #1f6f6b; gray: warm; buttons: ink }
 
@@ -25,22 +26,16 @@ html, body { background: var(--paper) }
 .good_turned_away { color: var(--lost) }
 .weak_passed { color: var(--let-in) }
 
-.page {
-  display: grid;
-  grid-template-columns: 19.5rem minmax(0, 1fr);
-  gap: 1rem 1.25rem;
-  align-items: start;
-  max-width: 88rem;
-  margin-inline: auto;
-  padding: 1.1rem 1.5rem 3rem;
-}
+.page { max-width: 88rem; margin-inline: auto; padding: 0.9rem 1.5rem 3rem }
 
-.masthead { display: flex; grid-column: 1 / -1; align-items: center; justify-content: space-between; gap: 1rem }
+.masthead { display: flex; margin-bottom: 0.8rem; align-items: center; justify-content: space-between; gap: 1rem }
 .masthead button { flex: none }
-.masthead h1 { font-size: 1.8rem; font-weight: 600 }
-.masthead p { max-width: none; color: var(--muted-foreground) }
+.masthead h1 { margin: 0; font-size: 1.7rem; font-weight: 600 }
+.masthead p { margin: 0; max-width: none; font-size: 0.95rem; color: var(--muted-foreground) }
 
-main { display: grid; grid-template-columns: minmax(0, 1fr); gap: 1rem }
+main { display: grid; grid-template-columns: 19.5rem minmax(0, 1fr); gap: 1rem; align-items: start }
+.controls { grid-area: 1 / 1 / 3 / 2 }
+.details { display: grid; grid-template-columns: minmax(0, 1fr); gap: 1rem }
 
 .panel {
   display: grid;
@@ -57,3 +52,7 @@ main { display: grid; grid-template-columns: minmax(0, 1fr); gap: 1rem }
 .panel > header, .panel > footer { display: flex; flex-wrap: wrap; align-items: center; justify-content: space-between; gap: 0.3rem }
 
 .tip { max-width: min(26rem, 90vw); white-space: pre-line; pointer-events: none }
+
+.notes { display: grid; grid-template-columns: repeat(auto-fit, minmax(14rem, 1fr)); gap: 1rem 2rem; padding: 0.8rem 1.25rem }
+.notes h2 { margin: 0 0 0.2rem; font: 600 1.05rem var(--font-heading) }
+.notes p { color: var(--muted-foreground); font-size: 0.87rem }

@@ -7,6 +7,7 @@ import ./views/candidate_table { CandidateTable }
 import ./views/controls { Controls }
 import ./views/logbook_table { LogbookTable }
 import ./views/masthead { Masthead }
+import ./views/notes { Notes }
 import ./views/plot { Plot }
 import ./views/reveal { Reveal }
 import ./views/save_form { SaveForm }
@@ -15,16 +16,19 @@ import ./views/set_table { SetTable }
 view Page() {
   <div class="page">
     <Masthead/>
-    <aside class="controls" aria-label="Your scheme">
-      <Controls/>
-      <Advice/>
-      <SaveForm/>
-    </aside>
     <main>
       <Plot/>
-      <SetTable/>
-      <LogbookTable/>
-      <CandidateTable/>
+      <aside class="controls" aria-label="Your scheme">
+        <Controls/>
+        <Advice/>
+        <SaveForm/>
+      </aside>
+      <div class="details">
+        <SetTable/>
+        <LogbookTable/>
+        <CandidateTable/>
+        <Notes/>
+      </div>
     </main>
     <Reveal/>
     <dialog.ConfirmDialog/>

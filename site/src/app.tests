@@ -1,6 +1,7 @@
-import test_tabs { open_tab }
+import test_tabs { css, open_tab }
 import ./by_hand { todays_weights }
 import ./reading { expect_plot }
+import ./rules/invent
 
 with test_tabs
 
@@ -35,4 +36,17 @@ test "a damaged logbook gives way to an empty one" {
 test "random steps break nothing" {
   set_time_limit(120s)
   open_tab("/").run_random_steps(60)
+}
+
+test "the page and a result fit a phone, where the sliders have the mistakes beside them" {
+  tab = open_tab("/")
+  tab.resize(360, 740)
+  tab.type("Passing bar", "100")
+  counts = by_hand.six_counts(invent.history(1).open, todays_weights, 100)
+  expect tab.texts(css(".running-count b"))
+    == ["{counts[0]} good turned away", "{counts[3]} weak passed"]
+  tab.click("Save and reveal")
+  expect not tab.overflows_horizontally(css(".reveal"))
+  tab.click("Back to tuning")
+  expect not tab.overflows_horizontally(css("html"))
 }

@@ -1,4 +1,6 @@
-.controls { display: grid; gap: 1rem }
+/* The sliders stay in reach beside the tables, and scroll by themselves in a short window. */
+.controls { position: sticky; top: 0.6rem; display: grid; gap: 0.6rem; max-height: calc(100dvh - 1.2rem); overflow-y: auto; scrollbar-width: thin }
+.running-count { display: none }
 
 .slider { display: grid; grid-template-columns: 1fr auto auto; align-items: center; column-gap: 0.3rem }
 .slider label { font-weight: 600 }
@@ -7,7 +9,7 @@
 .slider.bar { padding-top: 0.7rem; border-top: 1px solid var(--border) }
 .slider .value { font-weight: 600; font-variant-numeric: tabular-nums }
 .slider .track, .slider small { grid-column: 1 / -1 }
-.slider small { color: var(--muted-foreground); font-size: 0.8rem }
+.slider small { margin-block: -0.1rem 0.2rem; color: var(--muted-foreground); font-size: 0.78rem; line-height: 1.2 }
 
 /* The notch marks today's setting. A thumb's center stops half its width short of each end. */
 .track { position: relative; display: grid }
@@ -15,10 +17,10 @@
 .track::before {
   content: "";
   position: absolute;
-  inset-block: 0.1rem;
+  inset-block: calc(50% - 0.45rem);
   left: calc(8px + (100% - 16px) * var(--today) / 100 - 1px);
   width: 2px;
   background: var(--unknown);
 }
 
-.controls .panel { gap: 0.55rem; padding-block: 0.85rem }
+.controls .panel { gap: 0.5rem; padding: 0.7rem 1.1rem }

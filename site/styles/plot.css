@@ -25,6 +25,7 @@
 .count:last-child { text-align: end }
 
 .dot { fill: var(--right) }
+.dot[data-tip]:hover { stroke: var(--foreground); stroke-width: 2 }
 .dot.good_turned_away, .dot.weak_passed { fill: currentColor }
 .lane-unknown .dot { fill: var(--sheet); stroke: var(--unknown); stroke-width: 1.2; scale: 0.88 }
 
@@ -32,14 +33,14 @@
   .dot { transition: translate 0.35s ease-out }
 }
 
+.axis-title { position: absolute; top: 0.2rem; color: var(--muted-foreground); font-size: 0.75rem }
 .axis { position: relative; height: 1.4rem; color: var(--muted-foreground); font-size: 0.75rem }
 .axis span { position: absolute; top: 0.2rem; translate: -50% }
 
-.bar-line { position: absolute; inset-block: 0 1.4rem; width: 2px; translate: -50%; background: var(--foreground) }
+.bar-line { pointer-events: none; position: absolute; inset-block: 0 1.4rem; width: 2px; translate: -50%; background: var(--foreground) }
 .bar-line span {
   position: absolute;
   left: 50%;
-  translate: -50%;
   padding: 0.1rem 0.6rem;
   border-radius: 1rem;
   background: var(--foreground);

@@ -20,6 +20,7 @@
 
 dialog.reveal { display: grid; grid-template-columns: minmax(0, 1fr); gap: 1rem; width: min(58rem, 100vw - 1.5rem); max-width: none; background: var(--sheet) }
 .reveal > * { margin-block: 0 }
+.reveal .close { position: absolute; top: 0.6rem; right: 0.6rem }
 .reveal hgroup { outline: none }
 .reveal h2 { margin-block: 0.2rem; font: 600 1.9rem/1.15 var(--font-heading) }
 .reveal p { max-width: none; overflow-wrap: anywhere }

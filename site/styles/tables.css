@@ -12,6 +12,12 @@
 .saved-name small { display: block; color: var(--muted-foreground); font-size: 0.78rem; font-weight: 400 }
 
 #candidates table { font-size: 0.87rem }
-#candidates :is(th, td) { padding-inline: 0.45rem }
+#candidates :is(th, td) { padding-inline: 0.35rem }
+@media (width >= 44rem) {
+  #logbook :is(th, td) { padding-inline: 0.2rem; font-size: 0.87rem }
+  #logbook td:first-child { min-width: 10rem }
+  #logbook :is(th, td):nth-child(5) { padding-left: 1.2rem }
+  #sets :is(th, td) { padding-inline: 0.2rem }
+}
 .decision:is(.good_turned_away, .weak_passed) { font-weight: 600 }
 .decision:is(.unknown_passed, .unknown_turned_away) { color: var(--muted-foreground) }

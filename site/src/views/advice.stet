@@ -29,7 +29,7 @@ action apply_suggestion() {
   }
 
   desk.load(suggested)
-  notice = "This fits the open records best, of all the weights in steps of {suggest.step}%."
+  notice = "This is the best fit to the open records, in steps of {suggest.step}%."
   if await toasts.show_with_button(notice, "Undo") { desk.load(before) }
 }
 

@@ -50,17 +50,17 @@ fn columns() -> List<data_table.Column> {
   decisions = Decision.all.map(one => FilterOption { value: one.name, label: one.label })
   changes = Change.all.map(change => FilterOption { value: change.name, label: change.label })
 
-  var all = [
+  var all: List<data_table.Column> = [
     data_table.column("name", "Candidate"),
-    data_table.column("question_set", "Question set", options: sets),
-  ].list()
+    data_table.column("decision", "Decision", options: decisions),
+    data_table.column("change", "Against today", options: changes),
+    data_table.column("weighted", "Weighted", searchable: false),
+  ]
   for part in Part.all {
     all.push(data_table.column("scores.{part.name}", part.label, searchable: false))
   }
 
-  all.push(data_table.column("weighted", "Weighted", searchable: false))
-  all.push(data_table.column("decision", "Decision", options: decisions))
-  all.push(data_table.column("change", "Against today", options: changes))
+  all.push(data_table.column("question_set", "Question set", options: sets))
   all
 }
 
@@ -77,7 +77,7 @@ pub view CandidateTable() {
         "These are the open records. Filter them to see whom your scheme gets wrong, or treats differently."
       </p>
     </hgroup>
-    <DataTable table={@table} label="Candidates">
+    <DataTable table={@table} label="Candidates" cards={false} class="pin-first">
       view cell(row, field) {
         match field {
           "decision" => <span class="decision {row.decision.name}">{row.decision.label}</span>

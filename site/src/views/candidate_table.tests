@@ -23,14 +23,14 @@ test "a candidate's row and dot give their scores, and the row gives what change
   wait(1s)
   expect tab.texts(css("#candidates tbody td")) == [
     record.name,
-    record.question_set.label,
+    "Weak, passed",
+    "Newly passed",
+    "{total / 100}.{(total % 100).zero_pad(2)}",
     "{coding}",
     "{debugging}",
     "{design}",
     "{communication}",
-    "{total / 100}.{(total % 100).zero_pad(2)}",
-    "Weak, passed",
-    "Newly passed",
+    record.question_set.label,
   ]
   tip = "{record.name}, {record.question_set.label}:\nCoding {coding}, Debugging {debugging}, Design {design}, Communication {communication}"
   expect tab.attribute(css(".dot.weak_passed[data-tip^='{record.name},']"), "data-tip") == tip

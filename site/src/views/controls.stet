@@ -15,6 +15,11 @@ pub view Controls() {
         <Icon name={icons.rotate_ccw}/>"Back to today's"
       </button>
     </header>
+    // On a phone, the plot may have scrolled out of sight.
+    <p class="running-count" aria-hidden="true">
+      <b class="good_turned_away">"{desk.counts.good_turned_away} good turned away"</b>
+      <b class="weak_passed">"{desk.counts.weak_passed} weak passed"</b>
+    </p>
     for part in Part.all { <WeightSlider part={part}/> }
     <BarSlider/>
   </section>

@@ -58,7 +58,7 @@ test "each slider says how far ahead the good candidates are in its part" {
     weak =
       open.filter(record => record.outcome == :weak).map(record => by_hand.hundredths(record, only))
     lead = F64(good.sum()) / F64(good.size) - F64(weak.sum()) / F64(weak.size)
-    expected.push("Good candidates average {lead.to_fixed(0)} points more.")
+    expected.push("Good candidates lead weak ones by {lead.to_fixed(0)} points.")
   }
 
   expect open_tab("/").texts(css(".weight small")) == expected

@@ -39,7 +39,7 @@ view Dots(dots: List<Dot>, bar: Score, tips: Map<Int, Text>) {
   live top_level = dots.map(dot => dot.level).max() else 0
   live spacing = min(9.0, F64(lane_height - 14) / F64(max(@top_level, 1)))
 
-  <svg viewBox="0 0 {axis.width} {lane_height}" aria-hidden="true">
+  <svg viewBox="0 0 {axis.width} {lane_height}" preserveAspectRatio="none" aria-hidden="true">
     for dot in dots {
       x = dot.column * axis.column_width + axis.column_width / 2
       y = F64(lane_height - 6) - F64(dot.level) * @spacing

@@ -30,7 +30,7 @@ pub view LogbookTable() {
     data_table.column("wrong_open", "Wrong, open"),
     data_table.column("wrong_sealed", "Wrong, sealed"),
     data_table.column("verdict", "Against today"),
-    data_table.actions_column("Actions", width: 140),
+    data_table.actions_column("Actions", width: 130),
   ]
   live table = data_table.table(@rows, row => "{row.look}", @columns, default_sort: "-look")
 

@@ -1,4 +1,5 @@
 // How a saved scheme did on the sealed records.
+import icons { Icon }
 import widgets/dialog
 import ../archive
 import ../rules/comparison { Comparison, Verdict }
@@ -30,6 +31,9 @@ pub view Reveal() {
       on.close={archive.show(none)}
     >
       <Summary trial={trial}/>
+      <button class="ghost icon close" aria-label="Close" on.click={archive.show(none)}>
+        <Icon name={icons.x}/>
+      </button>
       <div class="rates">
         <Rates title="Open records, which it was tuned to" comparison={trial.open}/>
         <Rates title="Sealed records" comparison={trial.sealed}/>

@@ -109,3 +109,12 @@ test "a browser that can't save says so, and still counts the look" {
   expect tab.is_visible("Your changes couldn't be saved on this device.")
   expect tab.is_visible("1 look at the sealed records.")
 }
+
+test "a double click saves once, and doesn't close the result that it opened" {
+  tab = open_tab("/")
+  tab.resize(1366, 800)
+  tab.double_click("Save and reveal")
+  expect tab.is_visible(css(".reveal")) and tab.is_visible("1 look at the sealed records.")
+  tab.click("Close")
+  expect not tab.is_visible(css(".reveal"))
+}

@@ -28,11 +28,12 @@ pub fn introduce(record: Record) -> Text {
 }
 
 pub fn lead(points: Int) -> Text {
-  if points == 0 { return "Good candidates average the same." }
-  "Good candidates average {points.abs().with_noun("point", "points")} {if points > 0 { "more" } else { "less" }}."
+  if points == 0 { return "Good and weak candidates are level." }
+  verb = if points > 0 { "lead" } else { "trail" }
+  "Good candidates {verb} weak ones by {points.abs().with_noun("point", "points")}."
 }
 
 expect [percent(1, 3), percent(2, 3), percent(1, 8), percent(0, 0)] == ["33%", "67%", "13%", "–"]
 expect compared_with_today(5, 8) == "3 fewer than today"
 expect compared_with_today(9, 8) == "1 more than today"
-expect lead(-1) == "Good candidates average 1 point less."
+expect lead(-1) == "Good candidates trail weak ones by 1 point."

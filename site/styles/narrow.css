@@ -1,0 +1,25 @@
+/* With no room for a sidebar, the controls go under the plot. */
+@media (width < 62rem) {
+  :root .page { padding-inline: 0.6rem }
+  :root main { grid-template-columns: minmax(0, 1fr) }
+  :root .controls { position: static; grid-area: auto; max-height: none; overflow: visible }
+  .controls .running-count { display: flex; justify-content: space-between; font-size: 0.87rem }
+  .controls .track input { height: 2rem }
+}
+
+/* On a phone, the counts get a line of their own, and the dots stretch so that the lanes aren't slivers. */
+@media (width < 44rem) {
+  :root .masthead { flex-direction: column; align-items: start; gap: 0.2rem; padding-inline: 0.3rem }
+  :root .panel { padding-inline: 0.8rem }
+  :root .panel .headline h2 { font-size: 1.3rem }
+  /* The sentence changes length as a slider moves, which mustn't shift the slider. */
+  .headline p { min-height: 3lh; font-size: 0.87rem }
+  .reveal .which { padding-right: 1.5rem }
+  :root .reveal h2 { font-size: 1.45rem }
+  .plot .lane svg { height: 3.6rem }
+  .plot .lane-unknown .dot { fill: var(--unknown); stroke: none }
+  .lane .counts { position: relative; z-index: 1; inset: auto; padding: 0.3rem 0.4rem 0; font-size: 0.72rem; line-height: 1.1 }
+  .lane .count b { font-size: 1.15rem }
+  .plot .curve { height: 7rem }
+  .rates .rate { grid-template-columns: 2.6rem 1fr 9rem; font-size: 0.8rem }
+}
