@@ -26,6 +26,7 @@ var grip: (Part, Weights)? = none
 
 pub live counts = tally.count(archive.history.open, @draft)
 pub live counts_today = tally.count(archive.history.open, today)
+pub live is_sliding = @grip is not none
 pub live can_hold_more = @held.size < max_held
 
 pub fn set_bar(bar: Score) { @stored_draft.set(Scheme { ..@draft, bar }) }

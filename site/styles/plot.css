@@ -29,8 +29,9 @@
 .dot.good_turned_away, .dot.weak_passed { fill: currentColor }
 .lane-unknown .dot { fill: var(--sheet); stroke: var(--unknown); stroke-width: 1.2; scale: 0.88 }
 
+/* The dots glide to a whole new scheme. Restarting 600 glides at each step would make a slider lag. */
 @media (prefers-reduced-motion: no-preference) {
-  .dot { transition: translate 0.35s ease-out }
+  .gliding .dot { transition: translate 0.6s ease-out }
 }
 
 .axis-title { position: absolute; top: 0.2rem; color: var(--muted-foreground); font-size: 0.75rem }

@@ -57,6 +57,7 @@ view BarDragArea(children: view()) {
   <div
     id="plot"
     class="plot draggable"
+    class.gliding={not desk.is_sliding}
     on.pointerdown={start(event)}
     on.pointermove={follow(event)}
     on.pointerup={finish(event)}
