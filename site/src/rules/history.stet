@@ -20,6 +20,13 @@ pub fn History.new(take open: List<Record>, take sealed: List<Record>) -> Histor
 pub fn History.sealed_count(self) -> Size { @sealed.size }
 
 pub fn History.suggestion(self, priority: Priority) -> Scheme {
+  // No scheme whose weights are in steps does better on the open records.
+  claim every other: Scheme {
+    if suggest.is_in_steps(other.weights) {
+      suggest.cost_of(result, @open, priority) <= suggest.cost_of(other, @open, priority)
+    }
+  }
+
   suggest.best_scheme(@open, priority)
 }
 

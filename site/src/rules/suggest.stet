@@ -9,12 +9,12 @@ pub const step = 5
 
 pub data Option { scheme: Scheme, cost: Int }
 
-spec fn cost_of(scheme: Scheme, records: [Record], priority: Priority) -> Int {
+pub spec fn cost_of(scheme: Scheme, records: [Record], priority: Priority) -> Int {
   made = mistakes.made_by(scheme, records)
   made.good_turned_away * priority.good_turned_away + made.weak_passed * priority.weak_passed
 }
 
-spec fn is_in_steps(weights: Weights) -> Bool {
+pub spec fn is_in_steps(weights: Weights) -> Bool {
   weights.coding % step == 0 and weights.debugging % step == 0 and weights.design % step == 0
 }
 

@@ -63,6 +63,9 @@ pub fn count(records: [Record], scheme: Scheme) -> Tally {
 
   // Only a record with a known outcome is right or wrong.
   claim result.right() + result.wrong() == records.count(r => r.outcome != :unknown)
+  claim result.right() == records.count(
+    r => r.outcome == if scheme.passes(r.scores) { Outcome.good } else { Outcome.weak }
+  )
 
   // The two mistakes are what their names say.
   claim result.good_turned_away
