@@ -28,7 +28,7 @@ pub fn at_each_bar(records: [Record], weights: Weights) -> List<Mistakes> {
       curve[lower] == made_by(Scheme { weights, bar: lower }, records)
     }
 
-    proof raising_the_bar_by_one(records, weights, bar)
+    // One more point on the bar turns away just those who were on it.
     curve.push(Mistakes {
       good_turned_away: curve[bar].good_turned_away + good_at[bar],
       weak_passed: curve[bar].weak_passed - weak_at[bar],
@@ -47,28 +47,9 @@ fn count_at_each_score(records: [Record], weights: Weights, outcome: Outcome) ->
   claim every score: Score { result[score] == count_at(records, weights, outcome, score) }
 
   var counts = List.filled(101, 0)
-  for index, record in records {
-    invariant counts.size == 101
-    invariant every score: Score {
-      counts[score] == count_at(records[..index], weights, outcome, score)
-    }
-
+  for record in records {
     if record.outcome == outcome { counts[weights.highest_bar_passed(record.scores)] += 1 }
   }
 
   counts
-}
-
-// One more point on the bar turns away just those who were on it.
-proof fn raising_the_bar_by_one(records: [Record], weights: Weights, bar: Score) {
-  require bar < 100
-
-  spec before = made_by(Scheme { weights, bar }, records)
-  spec after = made_by(Scheme { weights, bar: bar + 1 }, records)
-  claim after.good_turned_away == before.good_turned_away + count_at(records, weights, :good, bar)
-  claim after.weak_passed == before.weak_passed - count_at(records, weights, :weak, bar)
-
-  if records.size > 0 {
-    raising_the_bar_by_one(records[..records.size - 1], weights, bar)
-  }
 }

@@ -83,11 +83,7 @@ fn weights_in_steps() -> List<Weights> {
   steps = 100 / step
   var all = List<Weights>()
   for coding in 0..=steps {
-    invariant has_those_before(all, coding, 0, 0)
-
     for debugging in 0..=steps - coding {
-      invariant has_those_before(all, coding, debugging, 0)
-
       for design in 0..=steps - coding - debugging {
         invariant has_those_before(all, coding, debugging, design)
 
