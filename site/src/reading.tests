@@ -23,3 +23,14 @@ pub fn weights_shown(tab: BrowserTab) -> List<Int> {
   expect tab.texts(css(".weight .value")) == sliders.map(value => "{value}%")
   sliders.filter_map(value => value.to_int())
 }
+
+// The number in an element's only style, such as the width of a bar.
+pub fn styled(tab: BrowserTab, selector: Str) -> F64 {
+  style = tab.attribute(css(selector), "style") else panic("it has a style")
+  value = style.cut(':').1 else panic("a style has a value")
+  value.replace("%", "").replace(";", "").trim().to_float() else panic("the value is a number")
+}
+
+pub fn expect_share(tab: BrowserTab, selector: Str, part: Int, whole: Int) {
+  expect (styled(tab, selector) - 100.0 * F64(part) / F64(whole)).abs() < 0.01
+}

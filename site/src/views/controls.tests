@@ -1,6 +1,6 @@
 import test_tabs { css, open_tab }
 import ../by_hand
-import ../reading { expect_plot, weights_shown }
+import ../reading { expect_plot, styled, weights_shown }
 import ../rules/invent
 
 with test_tabs
@@ -62,4 +62,11 @@ test "each slider says how far ahead the good candidates are in its part" {
   }
 
   expect open_tab("/").texts(css(".weight small")) == expected
+}
+
+test "the notches stay at today's scheme" {
+  tab = open_tab("/")
+  tab.click("Suggest a scheme")
+  sliders = ["weight-coding", "weight-debugging", "weight-design", "weight-communication", "bar"]
+  expect sliders.map(id => styled(tab, ".track:has(#{id})")) == [50.0, 10.0, 15.0, 25.0, 58.0]
 }

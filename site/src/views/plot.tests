@@ -116,3 +116,15 @@ test "the dots and the markers are drawn in the right places" {
       < 1.0
   }
 }
+
+test "each count says what it counts" {
+  counts = by_hand.six_counts(invent.history(1).open, todays_weights, 58)
+  expect open_tab("/").texts(css(".count")) == [
+    "{counts[0]} good, turned away",
+    "{counts[1]} good, rightly passed",
+    "{counts[2]} weak, rightly turned away",
+    "{counts[3]} weak, passed",
+    "{counts[4]} unknown, turned away",
+    "{counts[5]} unknown, passed",
+  ]
+}

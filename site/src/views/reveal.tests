@@ -1,5 +1,6 @@
 import test_tabs { BrowserTab, css, open_tab }
 import ../by_hand { todays_weights }
+import ../reading { expect_share }
 import ../rules/history { peek_at_sealed }
 import ../rules/invent
 import ../rules/record { Record }
@@ -117,4 +118,22 @@ test "a double click saves once, and doesn't close the result that it opened" {
   expect tab.is_visible(css(".reveal")) and tab.is_visible("1 look at the sealed records.")
   tab.click("Close")
   expect not tab.is_visible(css(".reveal"))
+}
+
+// A bar of 50 is clearly better on the open records, but on the sealed ones it mends 39 and
+// breaks 33.
+test "a gain that doesn't carry over to the sealed records isn't called a gain" {
+  tab = open_tab("/")
+  tab.type("Name for this scheme", "Lenient")
+  save_at_bar(tab, 50)
+  expect tab.is_visible("It's too close to call")
+  counts = by_hand.six_counts(peek_at_sealed(invent.history(1)), todays_weights, 50)
+  yours = ".rates > :last-child .rate:last-child"
+  expect_share(tab, "{yours} .good_turned_away", counts[0], counts[..4].sum())
+  expect_share(tab, "{yours} .weak_passed", counts[3], counts[..4].sum())
+
+  tab.click("Close")
+  expect tab.texts(css("#logbook .badge")) == ["Too close"]
+  tab.type("Passing bar", "51")
+  expect tab.value("Name for this scheme") == ""
 }

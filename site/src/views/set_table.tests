@@ -1,5 +1,6 @@
 import test_tabs { css, open_tab }
 import ../by_hand { todays_weights }
+import ../reading { expect_share }
 import ../rules/invent
 
 with test_tabs
@@ -21,6 +22,9 @@ test "each question set shows its own pass rate and mistakes" {
       "{now[0]}",
       "{now[3]}",
     ])
+    row = "#sets tbody tr:nth-of-type({Int(set) + 1})"
+    expect_share(tab, "{row} .meter i:first-child", passed, records.size)
+    expect_share(tab, "{row} .notch", passed_today, records.size)
     rates.push((F64(passed) / F64(records.size), set.label, percent))
   }
 
