@@ -31,7 +31,7 @@ html, body { background: var(--paper) }
 .masthead { display: flex; margin-bottom: 0.8rem; align-items: center; justify-content: space-between; gap: 1rem }
 .masthead button { flex: none }
 .masthead h1 { margin: 0; font-size: 1.7rem; font-weight: 600 }
-.masthead p { margin: 0; max-width: none; font-size: 0.95rem; color: var(--muted-foreground) }
+.masthead p { margin: 0; max-width: none; font-size: 0.9rem; color: var(--muted-foreground) }
 
 main { display: grid; grid-template-columns: 19.5rem minmax(0, 1fr); gap: 1rem; align-items: start }
 .controls { grid-area: 1 / 1 / 3 / 2 }
@@ -51,7 +51,7 @@ main { display: grid; grid-template-columns: 19.5rem minmax(0, 1fr); gap: 1rem; 
 .panel hgroup p { max-width: none; color: var(--muted-foreground) }
 .panel > header, .panel > footer { display: flex; flex-wrap: wrap; align-items: center; justify-content: space-between; gap: 0.3rem }
 
-.tip { max-width: min(26rem, 90vw); white-space: pre-line; pointer-events: none }
+.tip { white-space: pre-line; pointer-events: none }
 
 .notes { display: grid; grid-template-columns: repeat(auto-fit, minmax(14rem, 1fr)); gap: 1rem 2rem; padding: 0.8rem 1.25rem }
 .notes h2 { margin: 0 0 0.2rem; font: 600 1.05rem var(--font-heading) }

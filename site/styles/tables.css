@@ -11,8 +11,7 @@
 .saved-name b { overflow-wrap: anywhere }
 .saved-name small { display: block; color: var(--muted-foreground); font-size: 0.78rem; font-weight: 400 }
 
-#candidates table { font-size: 0.87rem }
-#candidates :is(th, td) { padding-inline: 0.35rem }
+#candidates :is(th, td) { padding-inline: 0.3rem; font-size: 0.81rem }
 @media (width >= 44rem) {
   #logbook :is(th, td) { padding-inline: 0.2rem; font-size: 0.87rem }
   #logbook td:first-child { min-width: 10rem }

@@ -13,8 +13,8 @@ pub view Masthead() {
       <p>
         "Each dot is a made-up interview. "
         <b>"Good"</b>
-        " candidates went on to win a client's final round, and "
-        <b>"weak"</b> " ones lost it. Can you tell them apart better than today's scheme?"
+        " candidates later won a client's final round, and "
+        <b>"weak"</b> " ones lost it. Can you beat today's scheme at telling them apart?"
       </p>
     </hgroup>
     <button class="ghost" on.click={start_new_history()}>

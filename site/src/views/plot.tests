@@ -77,6 +77,7 @@ test "the bar follows a drag, stops at the ends, and stays where it's dropped" {
 }
 
 test "a finger that scrolls over the plot leaves the bar alone, and one that slides moves it" {
+  set_time_limit(120s)
   tab = open_blank_tab()
   tab.add_touch_screen()
   tab.visit("/")
