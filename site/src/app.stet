@@ -2,6 +2,9 @@
 import widgets/dialog
 import widgets/toasts
 import widgets/tooltips
+import ./desk
+import ./rules/history { History }
+import ./rules/scheme { today }
 import ./views/advice { Advice }
 import ./views/candidate_table { CandidateTable }
 import ./views/controls { Controls }
@@ -12,6 +15,12 @@ import ./views/plot { Plot }
 import ./views/reveal { Reveal }
 import ./views/save_form { SaveForm }
 import ./views/set_table { SetTable }
+
+// Unless Undo was pressed, a scheme that's loaded is today's, or just what History.suggestion gave,
+// which no sealed record can influence.
+claim before desk.load(loaded) {
+  loaded == today or History.suggestion returned loaded or toasts.show_with_button returned true
+}
 
 view Page() {
   <div class="page">

@@ -14,7 +14,6 @@ live stored = storage.slot("logbook", Logbook(1), on.outside_change: @shown = no
 pub live logbook = @stored.value
 pub live history_number = @logbook.history_number
 pub live history = invent.history(@history_number)
-pub live trials = @history.trials(@logbook)
 pub live default_name = "Scheme {@logbook.entries.size + 1}"
 
 pub fn save(typed_name: Str, scheme: Scheme, priority: Priority) {

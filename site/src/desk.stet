@@ -1,6 +1,7 @@
 // The scheme that's being tuned. It only ever meets the open records.
 import storage
 import ./archive
+import ./rules/logbook { Entry }
 import ./rules/priority { Priority }
 import ./rules/rebalance
 import ./rules/record { Part, Score }
@@ -53,8 +54,12 @@ pub fn toggle_hold(part: Part) {
   }
 }
 
-// Puts a whole scheme on the sliders.
-pub fn load(scheme: Scheme) {
+// A claim in app.stet says which schemes may come this way.
+pub fn load(scheme: Scheme) { put_on_sliders(scheme) }
+
+pub fn load_saved(entry: Entry) { put_on_sliders(entry.scheme) }
+
+fn put_on_sliders(scheme: Scheme) {
   @stored_draft.set(scheme)
   (@held, @grip) = ([], none)
 }

@@ -7,6 +7,11 @@ import ../rules/priority { Priority }
 import ../rules/suggest
 
 pub view Advice() {
+  // So the claim on desk.load, in app.stet, covers all that the button puts on the sliders.
+  claim never uses desk.load_saved
+  claim never uses desk.set_weight
+  claim never uses desk.set_bar
+
   <section class="panel" aria-label="Suggestion">
     <label>
       "Which mistake is worse?"

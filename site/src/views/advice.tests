@@ -1,4 +1,4 @@
-import test_tabs { css, open_tab }
+import test_tabs { BrowserTab, css, open_tab }
 import ../by_hand
 import ../reading { expect_plot, weights_shown }
 import ../rules/invent
@@ -48,4 +48,37 @@ test "the suggestion follows which mistake is worse" {
   tab.click("Suggest a scheme")
   bar = tab.value("Passing bar").to_int() else panic("the bar is a number")
   expect cost(weights_shown(tab), bar, 1, 2) < cost([15, 40, 35, 10], 55, 1, 2)
+}
+
+// All that the page recommends, for each priority, starting from the same weights.
+fn advice_given(tab: BrowserTab) -> List<Text> {
+  var given = List<Text>()
+  for priority in Priority.all {
+    tab.click("Back to today's")
+    tab.type("Which mistake is worse?", priority.label)
+    tab.type("Coding weight", "10")
+    given.append(tab.texts(css("#best-bar, .slider")))
+    tab.click(css("#best-bar"))
+    given.push(tab.value("Passing bar"))
+    tab.click("Suggest a scheme")
+    given.append(tab.texts(css("#best-bar, .slider")))
+  }
+
+  given
+}
+
+test "no advice changes once saved schemes have done better or worse on the sealed records" {
+  set_time_limit(120s)
+  (informed, blind) = (open_tab("/"), open_tab("/", browser: "another"))
+  informed.type("Coding weight", "10")
+  informed.type("Which mistake is worse?", "Losing a good one is twice as bad")
+  for bar in [45, 48, 90] {
+    informed.type("Passing bar", "{bar}")
+    for step in ["Save and reveal", "Back to tuning"] { informed.click(step) }
+  }
+
+  expect informed.texts(css("#logbook .badge")) == ["Worse", "Better", "Better"]
+  blind.type("Passing bar", "90")
+  expect blind.is_visible("400 more records are sealed.")
+  expect advice_given(informed) == advice_given(blind)
 }

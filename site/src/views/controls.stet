@@ -2,6 +2,7 @@
 import icons { Icon }
 import ../archive
 import ../desk
+import ../rules/logbook { Entry }
 import ../rules/record { Part }
 import ../rules/scheme { today }
 import ../rules/signal
@@ -78,4 +79,17 @@ view BarSlider() {
       "Today passes {words.percent(desk.counts_today.passed(), desk.counts_today.total())}."
     </small>
   </div>
+}
+
+// The table of saved schemes draws this. It sees the sealed results, so it can't touch the sliders
+// itself.
+pub view LoadButton(look: Int, entry: Entry) {
+  <button
+    class="ghost small"
+    aria-label="Load look {look}"
+    disabled={desk.draft == entry.scheme}
+    on.click={desk.load_saved(entry)}
+  >
+    "Load"
+  </button>
 }

@@ -2,10 +2,11 @@
 import fields
 import extra/data_table
 import ../archive
-import ../desk
+import ../results
 import ../rules/comparison { Verdict }
 import ../rules/history { Trial }
 import ../rules/tally { Tally }
+import ./controls { LoadButton }
 import ./words
 
 // The table sorts by these, and its cells draw the trial itself.
@@ -23,7 +24,7 @@ fn row_for(position: Size, trial: Trial) -> Row {
 }
 
 pub view LogbookTable() {
-  live rows = List.filled_by(archive.trials.size, at => row_for(at, archive.trials[at]))
+  live rows = List.filled_by(results.trials.size, at => row_for(at, results.trials[at]))
   live columns = [
     data_table.column("name", "Scheme", cell_class: "wrap"),
     data_table.column("look", "Look"),
@@ -38,7 +39,7 @@ pub view LogbookTable() {
     <hgroup>
       <h2>"Saved schemes"</h2>
       <p>
-        if archive.trials.first() is some(trial) {
+        if results.trials.first() is some(trial) {
           "Today's scheme gets {wrong(trial.open.today)} of the known outcomes wrong in the open records, "
           "and {wrong(trial.sealed.today)} in the sealed ones."
         } else {
@@ -49,7 +50,7 @@ pub view LogbookTable() {
     if not @rows.is_empty() {
       <data_table.Table table={@table} label="Saved schemes">
         view cell(row, field) {
-          if archive.trials.get(row.look - 1) is some(trial) {
+          if results.trials.get(row.look - 1) is some(trial) {
             <Cell position={row.look - 1} trial={trial} field={field}/>
           }
         }
@@ -80,14 +81,7 @@ view Cell(position: Size, trial: Trial, field: Str) {
       >
         "Result"
       </button>
-      <button
-        class="ghost small"
-        aria-label="Load look {look}"
-        disabled={desk.draft == trial.entry.scheme}
-        on.click={desk.load(trial.entry.scheme)}
-      >
-        "Load"
-      </button>
+      <LoadButton look={look} entry={trial.entry}/>
     }
   }
 }

@@ -2,6 +2,7 @@
 import icons { Icon }
 import widgets/dialog
 import ../archive
+import ../results
 import ../rules/comparison { Comparison, Verdict }
 import ../rules/history { Trial }
 import ../rules/tally { Tally }
@@ -24,7 +25,7 @@ table reason(verdict: Verdict) -> Str {
 }
 
 pub view Reveal() {
-  if archive.shown is some(position) and archive.trials.get(position) is some(trial) {
+  if archive.shown is some(position) and results.trials.get(position) is some(trial) {
     <dialog.Dialog
       class="reveal"
       aria-label="Result on the sealed records"
