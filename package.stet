@@ -4,6 +4,18 @@ stet 56 sha384:658c0ceddce032c2ec93ad0d6c2df790ca35b82e3f3ce2910de0543e517042ed5
 limits site
   may connect to self
 
+  // The seal holds until a scheme is saved. The sealed records are made in invent.stet and read in
+  // history.stet. Whatever is added to either is shut to the page too, until it's listed here.
+  only site/src/archive may use site/src/rules/invent.stet
+  nobody may use site/src/rules/invent.stet except site/src/rules/invent.history
+  only site/src/rules/invent may use site/src/rules/history.History.new
+  only site/src/results may use site/src/rules/history.stet except site/src/rules/history.History.new, site/src/rules/history.History.sealed_count, site/src/rules/history.History.suggestion
+
+  // The only logbook is the stored one, and only the Save form adds to it. JSON could forge another.
+  only site/src/archive may use site/src/rules/logbook.stet except site/src/rules/logbook.Logbook.find
+  only site/src/archive, site/src/desk may use Storage, storage.slot, json.decode, json.try_decode
+  only site/src/views/save_form may use site/src/archive.save
+
   // Sealed records never influence a suggestion. What's known of them reaches just two views.
   only site/src/views/reveal, site/src/views/logbook_table may use site/src/results.stet
   only site/src/app may use site/src/views/reveal.stet, site/src/views/logbook_table.stet

@@ -2,8 +2,10 @@
 import widgets/dialog
 import widgets/toasts
 import widgets/tooltips
+import ./archive
 import ./desk
 import ./rules/history { History }
+import ./rules/logbook { Logbook }
 import ./rules/scheme { today }
 import ./views/advice { Advice }
 import ./views/candidate_table { CandidateTable }
@@ -15,6 +17,9 @@ import ./views/plot { Plot }
 import ./views/reveal { Reveal }
 import ./views/save_form { SaveForm }
 import ./views/set_table { SetTable }
+
+// No scheme gets into a logbook, and so meets the sealed records, except by being saved.
+claim never uses Logbook.save except [archive.save]
 
 // Unless Undo was pressed, a scheme that's loaded is today's, or just what History.suggestion gave,
 // which no sealed record can influence.

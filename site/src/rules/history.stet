@@ -44,7 +44,7 @@ pub proof fn sealed_records_never_influence_a_suggestion(
 pub data Trial { entry: Entry, open: Comparison, sealed: Comparison, sealed_dots: List<Dot> }
 
 // This is the only way to learn what's in the sealed records, and it answers only for the schemes
-// in a logbook.
+// in a logbook. package.stet lets only results.stet ask, which passes the stored one.
 pub fn History.trials(self, logbook: Logbook) -> List<Trial> {
   claim result.size == logbook.entries.size
   claim every index, entry in logbook.entries {

@@ -1,3 +1,4 @@
+import ./history { peek_at_sealed }
 import ./tally
 
 test "a number always gives the same history, and the next gives another" {
@@ -22,3 +23,10 @@ test "the suggestion comes close to what clients really reward" {
 
 // The number comes from storage, where it could have been changed to anything.
 expect history(Int.min_value()).open.size == 600
+
+test "no sealed candidate is also among the open ones" (number: Int) {
+  made = history(number)
+  all = made.open + peek_at_sealed(made)
+  expect Set.of(all.map(record => record.id)).size == 1000
+  expect Set.of(all.map(record => record.name)).size == 1000
+}

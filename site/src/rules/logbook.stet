@@ -7,9 +7,19 @@ import ./scheme { Scheme }
 pub data Entry { name: Text, scheme: Scheme, priority: Priority }
 
 pub type Logbook { pub readonly history_number: Int, pub readonly entries: List<Entry> }
+  claim every method {
+    @entries.size >= (old @entries).size
+      and @entries[..(old @entries).size] == old @entries
+      and @history_number == old @history_number
+  }
+
 pub Logbook is Json
 
-pub fn Logbook.new(history_number: Int) -> Logbook { Logbook { history_number, entries: [] } }
+pub fn Logbook.new(history_number: Int) -> Logbook {
+  claim result.entries.is_empty() and result.history_number == history_number
+
+  Logbook { history_number, entries: [] }
+}
 
 pub fn Logbook.find(self, scheme: Scheme) -> Size? {
   @entries.find_where(entry => entry.scheme == scheme)
