@@ -35,6 +35,11 @@ pub fn Scores.of(self, part: Part) -> Score {
   }
 }
 
+pub proof fn each_part_has_its_own_score(scores: Scores) {
+  claim scores.of(:coding) == scores.coding and scores.of(:debugging) == scores.debugging
+  claim scores.of(:design) == scores.design and scores.of(:communication) == scores.communication
+}
+
 pub data Record {
   key id: Int,
   name: Text,

@@ -28,8 +28,15 @@ pub fn Weights.of(self, part: Part) -> Percent {
   }
 }
 
+pub proof fn each_part_has_its_own_weight(weights: Weights) {
+  claim weights.of(:coding) == weights.coding and weights.of(:debugging) == weights.debugging
+  claim weights.of(:design) == weights.design
+  claim weights.of(:communication) == weights.communication
+}
+
 // The weighted score, in hundredths of a point.
 pub fn Weights.hundredths(self, scores: Scores) -> Int {
+  claim result == Part.all.sum(part => @of(part) * scores.of(part))
   claim 0 <= result <= 10_000
 
   @coding * scores.coding
@@ -39,7 +46,12 @@ pub fn Weights.hundredths(self, scores: Scores) -> Int {
 }
 
 // A score that's exactly on the bar passes.
-pub fn Scheme.passes(self, scores: Scores) -> Bool { @weights.hundredths(scores) >= @bar * 100 }
+pub fn Scheme.passes(self, scores: Scores) -> Bool {
+  // The points above the bar make up for those below it, when each counts by its part's weight.
+  claim result == (Part.all.sum(part => @weights.of(part) * (scores.of(part) - @bar)) >= 0)
+
+  @weights.hundredths(scores) >= @bar * 100
+}
 
 // The weighted score, rounded down to a whole point.
 pub fn Weights.highest_bar_passed(self, scores: Scores) -> Score {
@@ -66,6 +78,12 @@ pub proof fn raising_the_bar_passes_nobody_new(
 pub proof fn doing_better_never_hurts(scheme: Scheme, worse: Scores, better: Scores) {
   require every part: Part { worse.of(part) <= better.of(part) }
   claim if scheme.passes(worse) { scheme.passes(better) }
+}
+
+// Nobody passes or fails because of a part that the scheme gives no weight.
+pub proof fn a_part_with_no_weight_decides_nothing(scheme: Scheme, a: Scores, b: Scores) {
+  require every part: Part { scheme.weights.of(part) == 0 or a.of(part) == b.of(part) }
+  claim scheme.passes(a) == scheme.passes(b)
 }
 
 // Whatever the weights, reaching the bar in every part passes, and missing it in every part

@@ -53,6 +53,14 @@ pub fn Tally.unknown(self) -> Int { @unknown_passed + @unknown_turned_away }
 pub fn Tally.passed(self) -> Int { @good_passed + @weak_passed + @unknown_passed }
 pub fn Tally.total(self) -> Int { @known() + @unknown() }
 
+spec fn passed(records: [Record], scheme: Scheme, outcome: Outcome) -> Int {
+  records.count(r => r.outcome == outcome and scheme.passes(r.scores))
+}
+
+spec fn turned_away(records: [Record], scheme: Scheme, outcome: Outcome) -> Int {
+  records.count(r => r.outcome == outcome and not scheme.passes(r.scores))
+}
+
 pub fn count(records: [Record], scheme: Scheme) -> Tally {
   // Every record is in exactly one count.
   claim every decision: Decision {
@@ -72,6 +80,15 @@ pub fn count(records: [Record], scheme: Scheme) -> Tally {
     == records.count(r => r.outcome == :good and not scheme.passes(r.scores))
   claim result.weak_passed == records.count(r => r.outcome == :weak and scheme.passes(r.scores))
   claim result.passed() == records.count(r => scheme.passes(r.scores))
+
+  // So are the other four counts.
+  claim result.good_passed == passed(records, scheme, :good)
+  claim result.weak_turned_away == turned_away(records, scheme, :weak)
+  claim result.unknown_passed == passed(records, scheme, :unknown)
+  claim result.unknown_turned_away == turned_away(records, scheme, :unknown)
+
+  // The page gives the wrong decisions as a share of this.
+  claim result.known() == records.count(r => r.outcome != :unknown)
 
   var tally = Tally {}
   for record in records {

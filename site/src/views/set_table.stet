@@ -3,6 +3,7 @@ import fields
 import extra/data_table
 import ../archive
 import ../desk
+import ../rules/mistakes
 import ../rules/question_sets
 import ../rules/record { QuestionSet, Record }
 import ../rules/scheme { Scheme, today }
@@ -22,6 +23,13 @@ data Row {
 Row is fields.Fields
 
 fn row_for(set: QuestionSet, records: [Record], draft: Scheme) -> Row {
+  spec took_it = records.filter(record => record.question_set == set)
+  claim result.name == set.label and result.taken == took_it.size
+  claim result.passed == took_it.count(r => draft.passes(r.scores))
+  claim result.passed_today == took_it.count(r => today.passes(r.scores))
+  claim result.good_turned_away == mistakes.made_by(draft, took_it).good_turned_away
+  claim result.weak_passed == mistakes.made_by(draft, took_it).weak_passed
+
   counts = question_sets.count(records, draft, set)
   passed_today = question_sets.count(records, today, set).passed()
   Row {
