@@ -9,3 +9,13 @@ pub table Priority | label: Str                           | good_turned_away: In
 }
 
 pub Priority is Json
+
+// The costs are what the labels say. The claims about suggestions and verdicts all rest on them.
+claim every priority: Priority {
+  (good, weak) = (priority.good_turned_away, priority.weak_passed)
+  good > 0 and weak > 0 and match priority {
+    :balanced => good == weak
+    :keep_good => good == 2 * weak
+    :stop_weak => weak == 2 * good
+  }
+}
