@@ -5,14 +5,17 @@ import ./scheme { Weights }
 // `level` is how many dots of the same outcome are under this one.
 pub data Dot { key id: Int, outcome: Outcome, column: Score, level: Int }
 
-pub fn stack(records: [Record], weights: Weights) -> List<Dot> {
-  // Each record has a dot, which is on the passing side of a bar exactly when the record passes.
-  claim result.size == records.size
-  claim every index, record in records {
-    result[index].id == record.id
-      and result[index].outcome == record.outcome
-      and result[index].column == weights.highest_bar_passed(record.scores)
+// Each record has a dot, which is on the passing side of a bar exactly when the record passes.
+pub spec fn are_for(dots: [Dot], records: [Record], weights: Weights) -> Bool {
+  dots.size == records.size and every index, record in records {
+    dots[index].id == record.id
+      and dots[index].outcome == record.outcome
+      and dots[index].column == weights.highest_bar_passed(record.scores)
   }
+}
+
+pub fn stack(records: [Record], weights: Weights) -> List<Dot> {
+  claim are_for(result, records, weights)
 
   var heights = Map<(Outcome, Int), Int>(), dots = List<Dot>()
   for record in records {

@@ -53,10 +53,29 @@ pub fn History.trials(self, logbook: Logbook) -> List<Trial> {
       and result[index].sealed.tally == tally.count(@sealed, entry.scheme)
   }
 
+  // Both verdicts weigh the mistakes as the entry does, and the dots are the sealed records' own.
+  claim every index, entry in logbook.entries {
+    result[index].open == comparison.compare(@open, entry.scheme, entry.priority)
+      and result[index].sealed == comparison.compare(@sealed, entry.scheme, entry.priority)
+      and dots.are_for(result[index].sealed_dots, @sealed, entry.scheme.weights)
+  }
+
   logbook.entries.map(entry => Trial {
     entry,
     open: comparison.compare(@open, entry.scheme, entry.priority),
     sealed: comparison.compare(@sealed, entry.scheme, entry.priority),
     sealed_dots: dots.stack(@sealed, entry.scheme.weights),
   })
+}
+
+// Tuning can't flatter a sealed result: swap the open records for any others, and it's the same.
+pub proof fn open_records_never_influence_a_sealed_result(
+  a: History,
+  b: History,
+  logbook: Logbook,
+) {
+  require identical(a.sealed, b.sealed)
+  claim every index in 0..logbook.entries.size {
+    a.trials(logbook)[index].sealed == b.trials(logbook)[index].sealed
+  }
 }

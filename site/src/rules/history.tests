@@ -17,6 +17,25 @@ test "the sealed records show nothing until a scheme is saved, and then show tha
   expect trial.sealed.tally == tally.Tally { weak_passed: 1, good_turned_away: 2 }
 }
 
+test "a trial weighs the sealed mistakes as its entry does, and draws the sealed records" {
+  // Today's bar turns all of these away, and a bar of 50 passes them.
+  history = History(
+    [flat(90, :unknown)],
+    List.filled(20, flat(55, :good)) + List.filled(20, flat(52, :weak)),
+  )
+  (priority, verdict) = each(
+    (Priority.balanced, comparison.Verdict.too_close),
+    (Priority.keep_good, comparison.Verdict.better),
+    (Priority.stop_weak, comparison.Verdict.worse),
+  )
+
+  var logbook = Logbook(1)
+  _ = logbook.save(Entry { ..at_fifty, priority })
+  [trial] = history.trials(logbook) else panic("one scheme was saved")
+  expect (trial.open.verdict, trial.sealed.verdict) == (:no_change, verdict)
+  expect trial.sealed_dots.map(dot => dot.column) == List.filled(20, 55) + List.filled(20, 52)
+}
+
 test "saving a scheme again, under any name, isn't another look" {
   var logbook = Logbook(1)
   expect logbook.save(at_fifty) == 0
