@@ -5,7 +5,7 @@ import ./dots { Dot }
 import ./logbook { Entry, Logbook }
 import ./priority { Priority }
 import ./record { Record }
-import ./scheme { Scheme }
+import ./scheme { Scheme, today }
 import ./suggest
 import ./tally
 
@@ -26,6 +26,9 @@ pub fn History.suggestion(self, priority: Priority) -> Scheme {
       suggest.cost_of(result, @open, priority) <= suggest.cost_of(other, @open, priority)
     }
   }
+
+  // So she's never told to take a scheme that does worse there than today's.
+  claim suggest.cost_of(result, @open, priority) <= suggest.cost_of(today, @open, priority)
 
   suggest.best_scheme(@open, priority)
 }

@@ -1,4 +1,6 @@
 // Moves one weight, and shares what's left among the others so that the four still add up to 100.
+must only panic explicitly
+
 import ./record { Part }
 import ./scheme { Percent, Weights }
 
@@ -32,6 +34,12 @@ pub fn move(weights: Weights, part: Part, wanted: Percent, held: [Part]) -> Weig
     invariant if wanted >= room {
       left == 0 and free[..index].all(done => shares[Int(done)] == 0)
     }
+
+    // The parts still to come have their old weights, and the last of them takes all that's left.
+    invariant every later in free[index..] { shares[Int(later)] == weights.of(later) }
+    invariant old_left == free[index..].sum(later => weights.of(later))
+    invariant shares[0] + shares[1] + shares[2] + shares[3] - old_left + left == 100
+    invariant 0 <= left <= 100 and (index < free.size or left == 0)
 
     share = if old_left == 0 {
       left / (free.size - index)

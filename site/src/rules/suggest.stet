@@ -14,8 +14,9 @@ pub spec fn cost_of(scheme: Scheme, records: [Record], priority: Priority) -> In
   made.good_turned_away * priority.good_turned_away + made.weak_passed * priority.weak_passed
 }
 
+// This has its own 5, so that a coarser `step` fails the claims and doesn't narrow them.
 pub spec fn is_in_steps(weights: Weights) -> Bool {
-  weights.coding % step == 0 and weights.debugging % step == 0 and weights.design % step == 0
+  weights.coding % 5 == 0 and weights.debugging % 5 == 0 and weights.design % 5 == 0
 }
 
 pub fn best_scheme(records: [Record], priority: Priority) -> Scheme {

@@ -34,5 +34,11 @@ test "candidates with no known outcome don't move the suggestion" (records: List
   expect best_bar(records, even, :balanced) == best_bar(known, even, :balanced)
 }
 
+test "of the schemes that make no mistake, the suggestion is the nearest to today's" {
+  // Any weights will do here, with a bar from 31 to 40.
+  expect best_scheme([flat(40, :good), flat(30, :weak)], :balanced) == Scheme { ..today, bar: 40 }
+  expect best_scheme([flat(80, :good), flat(70, :weak)], :balanced) == Scheme { ..today, bar: 71 }
+}
+
 // There are 23 choose 3 ways to share 20 steps among four parts.
 expect weights_in_steps().size == 1771
