@@ -11,14 +11,17 @@ limits site
   only site/src/rules/invent may use site/src/rules/history.History.new
   only site/src/results may use site/src/rules/history.stet except site/src/rules/history.History.new, site/src/rules/history.History.sealed_count, site/src/rules/history.History.suggestion
 
-  // The only logbook is the stored one, and only the Save form adds to it. JSON could forge another.
+  // The only logbook is the stored one, which Save adds to and New history empties. Reading JSON
+  // could forge another.
   only site/src/archive may use site/src/rules/logbook.stet except site/src/rules/logbook.Logbook.find
   only site/src/archive, site/src/desk may use Storage, storage.slot, json.decode, json.try_decode
   only site/src/views/save_form may use site/src/archive.save
+  only site/src/views/masthead may use site/src/archive.start_next_history
 
   // Sealed records never influence a suggestion. What's known of them reaches just two views.
   only site/src/views/reveal, site/src/views/logbook_table may use site/src/results.stet
   only site/src/app may use site/src/views/reveal.stet, site/src/views/logbook_table.stet
+  only site/src/views/reveal may use site/src/archive.shown
 
   // Neither of those two can read or move the sliders. Never put a view on both lists.
   only site/src/views/advice, site/src/views/candidate_table, site/src/views/controls, site/src/views/curve, site/src/views/masthead, site/src/views/plot, site/src/views/save_form, site/src/views/set_table may use site/src/desk.stet
