@@ -22,36 +22,68 @@ pages are experimental, and it has only been tried in Chromium.
 
 ## The rules it keeps
 
-These are proved for all records and schemes, in site/src/rules/.
+### Proved
+
+These hold for all records and schemes. The files are in site/src/rules/ unless a path is given.
 
 | Rule | Where |
 |-|-|
-| A candidate with no known outcome is never counted as a right or a wrong decision. The right ones are exactly the good who pass and the weak who don't. | tally.stet |
-| Every record is in exactly one of the six outcome counts. | tally.stet |
+| The weighted score is each part's score times its own weight, added up. A candidate passes exactly when that's on or above the bar, and a part with no weight decides nothing. | scheme.stet |
 | Raising the bar never passes anyone new, and scoring higher never fails anyone. | scheme.stet |
-| Sealed records never influence a suggestion: two histories with the same open records get the same one. | history.stet |
-| No scheme with weights in steps of 5% has mistakes that cost less than the suggestion's, on the open records. No bar costs less than the "best bar" for its weights. | history.stet, suggest.stet |
+| Every record is in exactly one of the six outcome counts, and each count is what its name says. | tally.stet |
+| A candidate with no known outcome is never counted as a right or a wrong decision, and never moves a verdict. The right ones are exactly the good who pass and the weak who don't. | tally.stet, comparison.stet |
 | The mistakes worked out for each bar are the ones that the bar really makes. | mistakes.stet |
-| A scheme is never judged better than today's unless its mistakes cost less, nor worse unless they cost more. | comparison.stet |
-| There's one sealed result for each saved scheme and no other. Saving never changes an earlier entry. | history.stet, logbook.stet |
-| Moving a weight never moves another that's held. | rebalance.stet |
+| A question set's row has the passes and both mistakes of just those who took it. The sets' mistakes add up to the whole's. | question_sets.stet, ../views/set_table.stet |
+| Sealed records never influence a suggestion: two histories with the same open records get the same one. | history.stet |
+| *Suggest a scheme* puts nothing on the sliders but such a suggestion or today's scheme, until Undo is pressed. | ../app.stet, ../views/advice.stet |
+| No scheme with weights in steps of 5% has mistakes that cost less than the suggestion's, on the open records. No bar costs less than the "best bar" for its weights. | history.stet, suggest.stet |
+| A mistake that's called twice as bad costs twice as much. | priority.stet |
+| A verdict is better or worse exactly when the cost of the mistakes falls or rises from today's by at least two standard deviations, which takes at least four changed decisions. It's "the same" exactly when no known candidate's decision changes, and otherwise too close. | comparison.stet |
+| There's one sealed result for each saved scheme and no other. Its counts, verdict and dots come from the sealed records alone, and its verdict uses the priority that it was saved with. | history.stet, dots.stet |
+| A logbook starts empty, and none of its methods changes or removes an entry. | logbook.stet |
+| Moving a weight never moves another that's held, and leaves four that add up to 100. | rebalance.stet |
 
-The compiler also keeps the sealed records private to history.stet, once invent.stet has made them.
-That the weights add up to 100 is checked whenever a set of them is made or loaded.
+The claim in app.stet assumes that pages behave as Stet's experimental model of them says.
 
-**These are only tested:** the weighted sum itself, which the claims above share with the code; how
-large a difference has to be for a verdict; how the other weights share what's left; the made-up
-records; and all that the page draws, does and saves, including that its views are given the right
-records. The page tests read the figures and drawings back, and compare them with arithmetic of
-their own.
+### Checked by the compiler
+
+The page doesn't build if it breaks the limits in package.stet, or a `never uses` claim.
+
+- **The seal holds until a scheme is saved.** Once invent.stet has made the sealed records, only
+  history.stet can read them, and only results.stet can ask it anything but their number. Only
+  archive.stet can make a logbook, and only the Save form can have a scheme added to one.
+- **No suggestion, best bar or hint can read a sealed result.** Only the result's dialog and the table
+  of saved schemes can. Neither can read or move the sliders, apart from drawing a Load button.
+
+The limits say who may call what, and don't follow a value. They wouldn't stop a change that has one
+of those two views hand a result on through a new var or parameter, or offer advice of its own. So
+read with care any change to those views, to results.stet, archive.stet or invent.stet, or to
+package.stet.
+
+### Checked as it runs
+
+Saved weights that don't add up to 100 are refused when they're loaded.
+
+### Only tested
+
+- All that the page draws, does and saves, beyond the above. That includes handing each rule the right
+  records, scheme and priority, passing the stored logbook in results.stet, and what Undo puts back.
+  The page tests read the figures and drawings back, and compare them with arithmetic of their own.
+  They also check that tuning reveals nothing, and that no advice changes after a look.
+- The hints under the sliders, how a tie between suggestions is broken, how the other weights share
+  what's left, and how high a dot is stacked.
+- The made-up records, and that none is both open and sealed.
 
 ## What was decided where the brief is silent
 
 - A score that's exactly on the bar passes. Weights are whole percents and the bar is a whole number.
 - Candidates with no known outcome do count toward pass rates.
 - The sliders never show sealed results, even after a save. Each new scheme that's saved is another
-  *look*, and the page says that only the first was blind. A look can't be deleted, except with its
+  *look*, and the page says that only the first was blind. No control deletes a look, except with its
   whole history, and saving the same scheme again just reopens its result.
+- A browser that can't save says so, and still shows the sealed result. That look is forgotten at the
+  next reload, and the page then calls the seal unbroken. So it does if the stored logbook is cleared
+  or damaged, which also goes back to the first history.
 - A verdict is McNemar's test at two standard deviations, with mistakes weighed as they were when
   the scheme was saved. It isn't adjusted for the number of looks.
 - A tie between suggestions goes to the one nearest today's scheme. A suggestion lets go of any holds.
@@ -61,7 +93,8 @@ their own.
 ## The code
 
 site/src/rules/ has no state or views. archive.stet holds the history and the saved schemes,
-desk.stet the scheme that's being tuned, and views/ draws them.
+results.stet how those did on the sealed records, and desk.stet the scheme that's being tuned.
+views/ draws them.
 
 The tables are Stet's extra/data_table, and the dialogs, toasts, tooltips, icons and look are Stet's
 too. The charts are SVG, since this kit has no part for them. widgets/range_slider was left because
