@@ -50,7 +50,7 @@ The claim in app.stet assumes that pages behave as Stet's experimental model of 
 The page doesn't build if it breaks the limits in package.stet, or a `never uses` claim.
 
 - **The seal holds until a scheme is saved.** Once invent.stet has made the sealed records, only
-  history.stet can read them, and only results.stet can ask it anything but their number. Only
+  history.stet can read them, and only results.stet can learn more of them than their number. Only
   archive.stet can make a logbook, and only the Save form can have a scheme added to one.
 - **No suggestion, best bar or hint can read a sealed result.** Only the result's dialog and the table
   of saved schemes can. Neither can read or move the sliders, apart from drawing a Load button.
