@@ -42,3 +42,14 @@ test "a new history in another tab closes a result that belonged to the old one"
   second.click("Save and reveal")
   expect not first.is_visible(css(".reveal"))
 }
+
+test "a yes that was about one saved scheme doesn't erase another tab's later ones" {
+  (first, second) = (open_tab("/"), open_tab("/"))
+  for step in ["Save and reveal", "Back to tuning", "New history"] { first.click(step) }
+  expect first.has_text(css("dialog"), "lose 1 saved scheme.")
+  for step in ["Suggest a scheme", "Save and reveal", "Back to tuning"] { second.click(step) }
+
+  first.click("Start over")
+  expect second.texts(css(".saved-name b")) == ["Scheme 2", "Scheme 1"]
+  expect first.is_visible("Another tab has changed the saved schemes, so none were erased.")
+}
