@@ -1,0 +1,40 @@
+// Saved schemes are the only lasting thing that she makes, so these try the ways of losing them.
+import test_tabs { BrowserTab, css, open_tab }
+
+with test_tabs
+
+type Step = save | start_over
+
+fn perform(tab: BrowserTab, step: Step, bar: Int) {
+  match step {
+    :save => {
+      tab.type("Passing bar", "{bar}")
+      tab.type("Name for this scheme", "At {bar}")
+      tab.click("Save and reveal")
+    }
+    :start_over => tab.click("New history")
+  }
+
+  for button in ["Back to tuning", "Start over"] {
+    if tab.is_visible(button) { tab.click(button) }
+  }
+}
+
+fn listed(tab: BrowserTab) -> List<Text> { tab.texts(css(".saved-name b")) }
+
+const meanwhile: List<List<Step>> = [[], [:save], [:start_over], [:start_over, :save]]
+
+test "whatever another tab does meanwhile, a yes erases only the schemes that it was asked about" {
+  set_time_limit(120s)
+  steps = meanwhile[each(0..meanwhile.size)]
+  (asking, other) = (open_tab("/"), open_tab("/"))
+  perform(asking, :save, 40)
+  asking.click("New history")
+  asked_about = listed(other)
+  for step in steps { perform(other, step, 41) }
+
+  before = listed(other)
+  asking.click("Start over")
+  expect before.all(name => asked_about.has(name) or listed(other).has(name))
+  if steps.is_empty() { expect listed(other).is_empty() }
+}
