@@ -41,9 +41,10 @@ These hold for all records and schemes. The files are in site/src/rules/ unless 
 | A verdict is better or worse exactly when the cost of the mistakes falls or rises from today's by at least two standard deviations, which takes at least four changed decisions. It's "the same" exactly when no known candidate's decision changes, and otherwise too close. | comparison.stet |
 | There's one sealed result for each saved scheme and no other. Its counts, verdict and dots come from the sealed records alone, and its verdict uses the priority that it was saved with. | history.stet, dots.stet |
 | A logbook starts empty, and none of its methods changes or removes an entry. | logbook.stet |
+| *New history* gives up saved schemes only after a yes. That it erases just those that it asked about is only tested. | ../app.stet |
 | Moving a weight never moves another that's held, and leaves four that add up to 100. | rebalance.stet |
 
-The claim in app.stet assumes that pages behave as Stet's experimental model of them says.
+The claims in app.stet assume that pages behave as Stet's experimental model of them says.
 
 ### Checked by the compiler
 
@@ -88,6 +89,7 @@ Saved weights that don't add up to 100 are refused when they're loaded.
   the scheme was saved. It isn't adjusted for the number of looks.
 - A tie between suggestions goes to the one nearest today's scheme. A suggestion lets go of any holds.
 - Saved schemes are kept in the browser and shared by its tabs. Each tab has its own sliders.
+  If another tab changes the saved schemes while *New history* is asking, a yes erases nothing.
 - The seal guards against fooling yourself. Someone with the browser's debugger can read the records.
 
 ## The code

@@ -21,6 +21,11 @@ import ./views/set_table { SetTable }
 // No scheme gets into a logbook, and so meets the sealed records, except by being saved.
 claim never uses Logbook.save except [archive.save]
 
+// Saved schemes are given up only after a yes.
+claim before archive.start_next_history(given_up) {
+  given_up.entries.is_empty() or dialog.confirm returned true
+}
+
 // Unless Undo was pressed, a scheme that's loaded is today's, or just what History.suggestion gave,
 // which no sealed record can influence.
 claim before desk.load(loaded) {

@@ -22,10 +22,15 @@ pub fn save(typed_name: Str, scheme: Scheme, priority: Priority) {
   @shown = @stored.change(it => it.save(entry))
 }
 
-// The logbook goes with its history, so the new one starts with its seal unbroken.
-pub fn start_next_history() {
-  @stored.change(it => it = Logbook(it.history_number +% 1))
+// The logbook goes with its history, so the new one starts with its seal unbroken. `given_up` is
+// the logbook that she agreed to lose. If another tab has changed it since, this returns false.
+pub fn start_next_history(given_up: Logbook) -> Bool {
   @shown = none
+  @stored.change(it => {
+    if it != given_up { return false }
+    it = Logbook(it.history_number +% 1)
+    true
+  })
 }
 
 pub fn show(position: Size?) { @shown = position }

@@ -26,7 +26,8 @@ pub view Masthead() {
 action start_new_history() {
   skip if running
 
-  saved = archive.logbook.entries.size
+  given_up = archive.logbook
+  saved = given_up.entries.size
   if saved > 0 {
     detail = "You'll get fresh records and an unbroken seal, and lose {saved.with_noun("saved scheme", "saved schemes")}."
     is_sure = await dialog.confirm(
@@ -38,7 +39,14 @@ action start_new_history() {
     if not is_sure { return }
   }
 
-  archive.start_next_history()
+  if not archive.start_next_history(given_up) {
+    toasts.show(
+      "Another tab has changed the saved schemes, so this one didn't start over.",
+      kind: :warning,
+    )
+    return
+  }
+
   desk.load(today)
   toasts.show("This is history {archive.history_number}. Its clients reward different things.")
 }

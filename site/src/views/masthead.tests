@@ -51,5 +51,7 @@ test "a yes that was about one saved scheme doesn't erase another tab's later on
 
   first.click("Start over")
   expect second.texts(css(".saved-name b")) == ["Scheme 2", "Scheme 1"]
-  expect first.is_visible("Another tab has changed the saved schemes, so none were erased.")
+  expect first.is_visible(
+    "Another tab has changed the saved schemes, so this one didn't start over."
+  )
 }
