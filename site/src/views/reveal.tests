@@ -103,12 +103,20 @@ test "two tabs add to the same logbook" {
   expect first.is_visible("2 looks at the sealed records.")
 }
 
-test "a browser that can't save says so, and still counts the look" {
+test "a browser that can't save says so, and keeps the seal until it can" {
   tab = open_tab("/")
   tab.set_storage_full(true)
+  tab.type("Name for this scheme", "Lenient")
   save_at_bar(tab, 40)
-  expect tab.is_visible("Your changes couldn't be saved on this device.")
-  expect tab.is_visible("1 look at the sealed records.")
+  expect not tab.is_visible(css(".reveal")) and tab.is_visible("400 more records are sealed.")
+  expect tab.is_visible(
+    "This browser couldn't save that, so nothing has changed. Give it room or permission to store data, and reload."
+  )
+
+  tab.set_storage_full(false)
+  tab.click("Save and reveal")
+  expect tab.texts(css(".which b")) == ["Lenient"]
+  expect tab.has_text(css(".look"), "This first look was blind.")
 }
 
 test "a double click saves once, and doesn't close the result that it opened" {
