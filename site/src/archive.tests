@@ -38,3 +38,28 @@ test "whatever another tab does meanwhile, a yes erases only the schemes that it
   expect before.all(name => asked_about.has(name) or listed(other).has(name))
   if steps.is_empty() { expect listed(other).is_empty() }
 }
+
+// What the page has to say about the history, its seal and the looks at it.
+fn account(tab: BrowserTab) -> List<Text> {
+  tab.texts(css("#logbook, .seal-note, #sets td:nth-child(3)"))
+}
+
+test "whenever storage fills up, the page shows no look or history that a reload would forget" {
+  set_time_limit(120s)
+  (has_saved, refused) = (each(false, true), each(Step.save, Step.start_over))
+  tab = open_tab("/")
+  if has_saved { perform(tab, :save, 40) }
+  before = account(tab)
+
+  tab.set_storage_full(true)
+  perform(tab, refused, 41)
+  expect account(tab) == before
+
+  // Nor does the refused step come back with the next one that's stored.
+  tab.set_storage_full(false)
+  perform(tab, :save, 42)
+  expect listed(tab).join(", ") == if has_saved { "At 42, At 40" } else { "At 42" }
+  after = account(tab)
+  tab.reload()
+  expect account(tab) == after
+}
