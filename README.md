@@ -82,9 +82,10 @@ Saved weights that don't add up to 100 are refused when they're loaded.
 - The sliders never show sealed results, even after a save. Each new scheme that's saved is another
   *look*, and the page says that only the first was blind. No control deletes a look, except with its
   whole history, and saving the same scheme again just reopens its result.
-- A browser that can't save says so, and still shows the sealed result. That look is forgotten at the
-  next reload, and the page then calls the seal unbroken. So it does if the stored logbook is cleared
-  or damaged, which also goes back to the first history.
+- A browser that can't save says so, and neither shows a sealed result nor starts a new history.
+  The sliders still work there.
+- If the stored logbook is cleared or damaged, the page goes back to the first history and calls its
+  seal unbroken.
 - A verdict is McNemar's test at two standard deviations, with mistakes weighed as they were when
   the scheme was saved. It isn't adjusted for the number of looks.
 - A tie between suggestions goes to the one nearest today's scheme. A suggestion lets go of any holds.

@@ -6,10 +6,17 @@ import ./rules/logbook { Entry, Logbook }
 import ./rules/priority { Priority }
 import ./rules/scheme { Scheme }
 
+// Why the logbook was left as it was.
+pub table Refusal   | message: Str {
+  changed_elsewhere | "Another tab has changed the saved schemes, so this one didn't start over."
+  not_stored        | "This browser couldn't save that, so nothing has changed. Give it room or permission to store data, and reload."
+}
+
 // The position of the trial that's on show. Another tab may empty the logbook, so that closes it.
 pub var shown: Size? = none
 
-live stored = storage.slot("logbook", Logbook(1), on.outside_change: @shown = none)
+live stored =
+  storage.slot("logbook", Logbook(1), shows_notice: false, on.outside_change: @shown = none)
 
 pub live logbook = @stored.value
 pub live history_number = @logbook.history_number
@@ -19,18 +26,30 @@ pub live default_name = "Scheme {@logbook.entries.size + 1}"
 pub fn save(typed_name: Str, scheme: Scheme, priority: Priority) {
   name = unicode.trim(typed_name)
   entry = Entry { name: if name.is_empty() { @default_name } else { name }, scheme, priority }
-  @shown = @stored.change(it => it.save(entry))
+  @shown = change_stored(it => it.save(entry))
 }
 
 // The logbook goes with its history, so the new one starts with its seal unbroken. `given_up` is
-// the logbook that she agreed to lose. If another tab has changed it since, this returns false.
-pub fn start_next_history(given_up: Logbook) -> Bool {
-  @shown = none
-  @stored.change(it => {
-    if it != given_up { return false }
+// the logbook that she agreed to lose.
+pub fn start_next_history(given_up: Logbook) {
+  change_stored(it => {
+    if it != given_up { fail Refusal.changed_elsewhere }
     it = Logbook(it.history_number +% 1)
-    true
   })
+
+  @shown = none
+}
+
+// A slot keeps a change that the browser refused, which would show a look that a reload forgets.
+// So such a change is taken back.
+fn change_stored<R: Owned>(make_change: pure fn(edit Logbook) -> R fails Refusal) -> R {
+  (before, answer) = @stored.change(it => (copy it, make_change(edit it)))
+  if @stored.has_failed {
+    @stored.change(it => it = before)
+    fail Refusal.not_stored
+  }
+
+  answer
 }
 
 pub fn show(position: Size?) { @shown = position }

@@ -63,3 +63,19 @@ test "whenever storage fills up, the page shows no look or history that a reload
   tab.reload()
   expect account(tab) == after
 }
+
+test "taking back a refused save never costs another tab its schemes" {
+  set_time_limit(120s)
+  (refused, other) = (open_tab("/"), open_tab("/"))
+  refused.set_storage_full(true)
+  perform(refused, :save, 40)
+  refused.set_storage_full(false)
+  perform(other, :save, 41)
+
+  // This tab can't save again until it's reloaded, which it has asked for.
+  perform(refused, :save, 42)
+  expect listed(other) == ["At 41"] and not listed(refused).has("At 42")
+  refused.reload()
+  perform(refused, :save, 42)
+  expect listed(other) == ["At 42", "At 41"]
+}

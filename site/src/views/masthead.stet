@@ -39,12 +39,8 @@ action start_new_history() {
     if not is_sure { return }
   }
 
-  if not archive.start_next_history(given_up) {
-    toasts.show(
-      "Another tab has changed the saved schemes, so this one didn't start over.",
-      kind: :warning,
-    )
-    return
+  archive.start_next_history(given_up) catch refusal {
+    return toasts.show(refusal.message, kind: :error, duration: 10s)
   }
 
   desk.load(today)

@@ -1,5 +1,6 @@
 // Saves the draft, which is what lets it meet the sealed records.
 import icons { Icon }
+import widgets/toasts
 import ../archive
 import ../desk
 
@@ -10,7 +11,10 @@ pub view SaveForm() {
 
   fn save() {
     if @position is not none { return archive.show(@position) }
-    archive.save(@name, desk.draft, desk.priority)
+    archive.save(@name, desk.draft, desk.priority) catch refusal {
+      return toasts.show(refusal.message, kind: :error, duration: 10s)
+    }
+
     @name = ""
   }
 
