@@ -24,11 +24,14 @@ test "the sliders work in a browser that can't save" {
   expect_plot(tab, [10, 18, 27, 45], 50)
 }
 
-test "a damaged logbook gives way to an empty one" {
+test "a damaged logbook gives way to an empty one, and the page says so" {
   tab = open_tab("/")
   tab.store(:local, "logbook", `{"history_number":2,"entries":[{"name":"No scheme"}]}`)
   tab.reload()
   expect_plot(tab, todays_weights, 58)
+  expect tab.texts(css(".seal-note")) == [
+    "Your saved schemes couldn't be read. This is the first history again, and you may have seen its sealed records.",
+  ]
   tab.click("Save and reveal")
   expect tab.is_visible("1 look at the sealed records.")
 }
