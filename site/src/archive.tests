@@ -79,3 +79,16 @@ test "taking back a refused save never costs another tab its schemes" {
   perform(refused, :save, 42)
   expect listed(other) == ["At 42", "At 41"]
 }
+
+test "however the logbook is damaged, the page says so and doesn't call the seal unbroken" {
+  set_time_limit(120s)
+  (sound, damaged) =
+    each(("]}", ""), ("balanced", "lenient"), (`"coding":50`, `"coding":51`), (":40", ":101"))
+  tab = open_tab("/")
+  expect tab.has_text(css("main"), "unbroken") and not tab.has_text(css("main"), "couldn't be read")
+  perform(tab, :save, 40)
+  text = tab.stored(:local, "logbook") else panic("a scheme was saved")
+  tab.store(:local, "logbook", text.replace(sound, damaged))
+  tab.reload()
+  expect tab.has_text(css("main"), "couldn't be read") and not tab.has_text(css("main"), "unbroken")
+}
