@@ -84,8 +84,8 @@ Saved weights that don't add up to 100 are refused when they're loaded.
   whole history, and saving the same scheme again just reopens its result.
 - A browser that can't save says so, and neither shows a sealed result nor starts a new history.
   The sliders still work there.
-- If the stored logbook is cleared or damaged, the page goes back to the first history and calls its
-  seal unbroken.
+- If the stored logbook is damaged, the page says so until the next save, and goes back to the first
+  history.
 - A verdict is McNemar's test at two standard deviations, with mistakes weighed as they were when
   the scheme was saved. It isn't adjusted for the number of looks.
 - A tie between suggestions goes to the one nearest today's scheme. A suggestion lets go of any holds.

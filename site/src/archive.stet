@@ -19,6 +19,7 @@ live stored =
   storage.slot("logbook", Logbook(1), shows_notice: false, on.outside_change: @shown = none)
 
 pub live logbook = @stored.value
+pub live is_unreadable = @stored.is_unreadable
 pub live history_number = @logbook.history_number
 pub live history = invent.history(@history_number)
 pub live default_name = "Scheme {@logbook.entries.size + 1}"

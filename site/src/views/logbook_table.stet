@@ -42,6 +42,8 @@ pub view LogbookTable() {
         if results.trials.first() is some(trial) {
           "Today's scheme gets {wrong(trial.open.today)} of the known outcomes wrong in the open records, "
           "and {wrong(trial.sealed.today)} in the sealed ones."
+        } else if archive.is_unreadable {
+          "They couldn't be read. The next one that you save starts a new list."
         } else {
           "None yet, so the seal is unbroken. Make the first one count: it's the only blind test."
         }

@@ -26,7 +26,10 @@ pub view SaveForm() {
         <Icon name={if @looks == 0 { icons.lock } else { icons.lock_open }}/>
       </span>
       <p>
-        if @looks == 0 {
+        if archive.is_unreadable {
+          <b>"Your saved schemes couldn't be read."</b>
+          " This is the first history again, and you may have seen its sealed records."
+        } else if @looks == 0 {
           <b>"{sealed_count} more records are sealed."</b> " Save a scheme to try it on them."
         } else {
           <b>"{@looks.with_noun("look", "looks")} at the sealed records."</b>
