@@ -56,3 +56,13 @@ test "a saved scheme can be loaded, and its result opened again" {
   tab.click("Result of look 2")
   expect tab.texts(css(".which b")) == ["<b>Strict"]
 }
+
+// A bar of 40 gets 44% wrong against today's 38%, and is better only because of its priority.
+test "a verdict that the rates beside it don't explain names its priority" {
+  tab = open_tab("/")
+  tab.type("Which mistake is worse?", "Losing a good one is twice as bad")
+  tab.type("Passing bar", "40")
+  for step in ["Save and reveal", "Back to tuning"] { tab.click(step) }
+  expect tab.texts(css("#logbook td:nth-child(4), #logbook .badge")) == ["44%", "Better"]
+  expect tab.has_text(css("#logbook tbody tr"), "Losing a good one is twice as bad")
+}
