@@ -4,6 +4,7 @@ import ../reading { expect_share }
 import ../rules/history { peek_at_sealed }
 import ../rules/invent
 import ../rules/record { Record }
+import ../rules/priority
 
 with test_tabs
 
@@ -144,4 +145,21 @@ test "a gain that doesn't carry over to the sealed records isn't called a gain" 
   expect tab.texts(css("#logbook .badge")) == ["Too close"]
   tab.type("Passing bar", "51")
   expect tab.value("Name for this scheme") == ""
+}
+
+test "every verdict names the priority that it goes by, and no other, whatever is chosen now" {
+  set_time_limit(120s)
+  saved_with = priority.Priority.all[each(0..priority.Priority.all.size)]
+  tab = open_tab("/")
+  tab.type("Which mistake is worse?", saved_with.label)
+  save_at_bar(tab, 45)
+  for chosen in priority.Priority.all {
+    tab.click("Back to tuning")
+    tab.type("Which mistake is worse?", chosen.label)
+    tab.click("Saved. See how it did")
+    for place in [".reveal", "#logbook tbody tr"] {
+      expect priority.Priority.all.filter(one => tab.has_text(css(place), one.label))
+        == [saved_with]
+    }
+  }
 }
