@@ -87,7 +87,7 @@ Saved weights that don't add up to 100 are refused when they're loaded.
 - If the stored logbook is damaged, the page says so until the next save, and goes back to the first
   history.
 - A verdict is McNemar's test at two standard deviations, with mistakes weighed as they were when
-  the scheme was saved. It isn't adjusted for the number of looks.
+  the scheme was saved, which the page says beside it. It isn't adjusted for the number of looks.
 - A tie between suggestions goes to the one nearest today's scheme. A suggestion lets go of any holds.
 - Saved schemes are kept in the browser and shared by its tabs. Each tab has its own sliders.
   If another tab changes the saved schemes while *New history* is asking, a yes erases nothing.

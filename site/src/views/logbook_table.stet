@@ -69,7 +69,8 @@ view Cell(position: Size, trial: Trial, field: Str) {
 
   match field {
     "name" => <span class="saved-name">
-      <b>{trial.entry.name}</b> " " <small>{words.describe(trial.entry.scheme)}</small>
+      <b>{trial.entry.name}</b> " " <small>{words.describe(trial.entry.scheme)}</small> " "
+      <small>{words.judged_by(trial.entry.priority)}</small>
     </span>
     "look" => "{look}"
     "wrong_open" => "{wrong(trial.open.tally)}"

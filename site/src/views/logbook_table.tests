@@ -31,12 +31,14 @@ test "the logbook lists each look, the newest first" {
 
   save_two(tab)
   expect tab.texts(css("#logbook tbody td:not(:last-child)")) == [
-    "<b>Strict Coding 50% · Debugging 10% · Design 15% · Communication 25% · Bar 80",
+    "<b>Strict Coding 50% · Debugging 10% · Design 15% · Communication 25% · Bar 80 "
+      + "Judged as saved: Both are as bad",
     "2",
     rate(made.open, todays_weights, 80),
     rate(sealed, todays_weights, 80),
     "Worse",
-    "Scheme 1 Coding 15% · Debugging 40% · Design 35% · Communication 10% · Bar 55",
+    "Scheme 1 Coding 15% · Debugging 40% · Design 35% · Communication 10% · Bar 55 "
+      + "Judged as saved: Both are as bad",
     "1",
     rate(made.open, [15, 40, 35, 10], 55),
     rate(sealed, [15, 40, 35, 10], 55),

@@ -68,8 +68,8 @@ view Summary(trial: Trial) {
     <h2 class="verdict-{verdict.name}">{title(verdict)}</h2>
     <p class="why">
       "On the sealed records, it mends {changes.mended()} of today's mistakes and makes "
-      "{changes.broken().with_noun("new one", "new ones")}. {reason(verdict)}"
-      if entry.priority != :balanced { " {entry.priority.label}, as you chose." }
+      "{changes.broken().with_noun("new one", "new ones")}. {reason(verdict)} "
+      "{words.judged_by(entry.priority)}."
     </p>
   </hgroup>
 }

@@ -93,7 +93,7 @@ test "a verdict keeps the priority that its scheme was saved with" {
   tab.type("Which mistake is worse?", "Passing a weak one is twice as bad")
   tab.click("Saved. See how it did")
   expect tab.is_visible("It holds up on cases it never saw")
-  expect tab.has_text(css(".why"), "Losing a good one is twice as bad, as you chose.")
+  expect tab.has_text(css(".why"), "Judged as saved: Losing a good one is twice as bad.")
 }
 
 test "two tabs add to the same logbook" {

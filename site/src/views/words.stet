@@ -1,4 +1,5 @@
 // Puts numbers into words in the same way all over the page.
+import ../rules/priority { Priority }
 import ../rules/record { Part, Record }
 import ../rules/scheme { Scheme }
 
@@ -21,6 +22,9 @@ pub fn describe(scheme: Scheme) -> Text {
   weights = Part.all.map(part => "{part.label} {scheme.weights.of(part)}%")
   "{weights.join(" · ")} · Bar {scheme.bar}"
 }
+
+// A verdict goes by the priority that its scheme was saved with, which may not be the one chosen now.
+pub fn judged_by(priority: Priority) -> Text { "Judged as saved: {priority.label}" }
 
 pub fn introduce(record: Record) -> Text {
   scores = Part.all.map(part => "{part.label} {record.scores.of(part)}")
