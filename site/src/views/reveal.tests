@@ -163,3 +163,22 @@ test "every verdict names the priority that it goes by, and no other, whatever i
     }
   }
 }
+
+// These weights change the decision on two sealed candidates, whose outcomes are unknown.
+test "a scheme that passes other people isn't said to do just what today's does" {
+  tab = open_tab("/")
+  tab.click("Hold Debugging")
+  tab.type("Coding weight", "51")
+  tab.click("Hold Coding")
+  tab.type("Design weight", "16")
+  tab.click("Save and reveal")
+  sealed = peek_at_sealed(invent.history(1))
+  expect sealed.count(record => {
+    (by_hand.hundredths(record, [51, 10, 16, 23]) >= 5800)
+      != (by_hand.hundredths(record, todays_weights) >= 5800)
+  }) == 2
+
+  expect tab.has_text(css(".which"), "Coding 51% · Debugging 10% · Design 16% · Communication 23%")
+  expect tab.texts(css(".reveal h2")) == ["It makes the same known mistakes as today's scheme"]
+  expect tab.has_text(css(".why"), "So the sealed outcomes can't tell the two apart.")
+}
