@@ -14,14 +14,14 @@ table title(verdict: Verdict) -> Str {
   :better    => "It holds up on cases it never saw"
   :worse     => "It does worse than today's scheme"
   :too_close => "It's too close to call"
-  :no_change => "It does just what today's scheme does"
+  :no_change => "It makes the same known mistakes as today's scheme"
 }
 
 table reason(verdict: Verdict) -> Str {
   :better    => "That gain is too large to put down to luck."
   :worse     => "That loss is too large to put down to luck."
   :too_close => "Luck alone could account for that."
-  :no_change => "So there's nothing to choose between them."
+  :no_change => "So the sealed outcomes can't tell the two apart."
 }
 
 pub view Reveal() {

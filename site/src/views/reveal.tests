@@ -69,7 +69,7 @@ test "after a look, the sliders and the suggestion still go by the open records 
 test "each new scheme is another look, but the same one again isn't" {
   tab = open_tab("/")
   save_at_bar(tab, 58)
-  expect tab.is_visible("It does just what today's scheme does")
+  expect tab.is_visible("It makes the same known mistakes as today's scheme")
   expect tab.has_text(css(".look"), "This first look was blind.")
   tab.click("Back to tuning")
   tab.type("Passing bar", "59")
