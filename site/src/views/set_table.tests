@@ -41,3 +41,14 @@ test "no set is singled out when they all pass the same share" {
   tab.type("Passing bar", "0")
   expect tab.texts(css("#sets hgroup p")) == ["Every set passes 100%."]
 }
+
+// No question set changes a communication score, so with all the weight there, a gap is pure luck.
+test "a gap that's pure luck isn't blamed on the questions" {
+  tab = open_tab("/")
+  tab.type("Communication weight", "100")
+  tab.type("Passing bar", "64")
+  expect tab.has_text(
+    css("#sets hgroup"),
+    "Sets are dealt at random, so a gap comes from the questions or from luck, which alone can open one of 20 points.",
+  )
+}
