@@ -52,3 +52,23 @@ test "a gap that's pure luck isn't blamed on the questions" {
     "Sets are dealt at random, so a gap comes from the questions or from luck, which alone can open one of 20 points.",
   )
 }
+
+// In points, when the scheme goes by communication alone.
+fn gap_by_luck(records: [Record], bar: Int) -> F64 {
+  rates = QuestionSet.all
+    .map(set => {
+      took_it = records.filter(record => record.question_set == set)
+      100.0 * F64(took_it.count(record => record.scores.communication >= bar)) / F64(took_it.size)
+    })
+    .sorted()
+  rates[rates.size - 1] - rates[0]
+}
+
+test "the page allows luck as wide a gap as it opens at any bar, in each kind of history" {
+  note = open_tab("/").texts(css("#sets hgroup p")).join("")
+  allowed = note.cut_text("can open one of ").1?.cut(' ').0.to_float() else 0.0
+  for number in 1..=5 {
+    open = invent.history(number).open
+    for bar in 0..=100 { expect gap_by_luck(open, bar) <= allowed }
+  }
+}
