@@ -91,5 +91,5 @@ fn widest_gap(rows: [Row]) -> Text {
   hardest = rows.min_by(row => row.rate) else return ""
   if easiest.percent() == hardest.percent() { return "Every set passes {easiest.percent()}." }
   "{easiest.name} passes {easiest.percent()} and {hardest.name} only {hardest.percent()}. "
-    + "Sets are dealt at random, so a wide gap comes from the questions and not the candidates."
+    + "Sets are dealt at random, so a gap comes from the questions or from luck, which alone can open one of 20 points."
 }
