@@ -55,7 +55,11 @@ pub fn toggle_hold(part: Part) {
 }
 
 // A claim in app.stet says which schemes may come this way.
-pub fn load(scheme: Scheme) { put_on_sliders(scheme) }
+pub fn load(scheme: Scheme) {
+  claim before put_on_sliders(put) { put == scheme }
+
+  put_on_sliders(scheme)
+}
 
 pub fn load_saved(entry: Entry) { put_on_sliders(entry.scheme) }
 

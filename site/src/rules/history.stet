@@ -17,7 +17,12 @@ pub fn History.new(take open: List<Record>, take sealed: List<Record>) -> Histor
   History { open, sealed }
 }
 
-pub fn History.sealed_count(self) -> Size { @sealed.size }
+// Any view may call this, so it must tell them nothing else.
+pub fn History.sealed_count(self) -> Size {
+  claim result == @sealed.size
+
+  @sealed.size
+}
 
 pub fn History.suggestion(self, priority: Priority) -> Scheme {
   // No scheme whose weights are in steps does better on the open records.

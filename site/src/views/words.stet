@@ -23,7 +23,8 @@ pub fn describe(scheme: Scheme) -> Text {
   "{weights.join(" · ")} · Bar {scheme.bar}"
 }
 
-// A verdict goes by the priority that its scheme was saved with, which may not be the one chosen now.
+// A verdict goes by the priority that its scheme was saved with, which may not be the one chosen
+// now.
 pub fn judged_by(priority: Priority) -> Text { "Judged as saved: {priority.label}" }
 
 pub fn introduce(record: Record) -> Text {
