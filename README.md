@@ -9,6 +9,19 @@ pages are experimental, and it has only been tried in Chromium.
     stet test --thorough --scripts  # runs the tests, some of them in Chromium
     stet release                    # writes the site to site/dist
 
+## Questions for the owner
+
+- **Should a browser that can't save still show a sealed result?** It doesn't, since the brief keeps
+  the seal until a scheme is saved, and a reload would forget the look. So there she can only tune.
+- **Should the first history be random?** If the logbook is cleared or damaged, or she opens another
+  browser, she gets history 1 again, and her next look is called blind though she may have seen those
+  sealed records. A random start would cure that, but two people would no longer see the same records.
+- **Should a scheme that isn't saved be easier to get back?** Only a suggestion has an Undo. It goes
+  back to the sliders from before the suggestion, dropping any tuning since, and doesn't restore
+  holds. *Load*, *Back to today's* and *New history* replace the sliders with no Undo.
+- **Should one scheme be judged under a second priority?** It keeps the one that it was first saved
+  with, so that she can't pick the priority after seeing the result. *Load* doesn't switch to it.
+
 ## How to use it
 
 1. **Tune.** Slide the weights, and slide or drag the bar. Each of the 600 open records is a dot. The
@@ -35,7 +48,7 @@ These hold for all records and schemes. The files are in site/src/rules/ unless 
 | The mistakes worked out for each bar are the ones that the bar really makes. | mistakes.stet |
 | A question set's row has the passes and both mistakes of just those who took it. The sets' mistakes add up to the whole's. | question_sets.stet, ../views/set_table.stet |
 | Sealed records never influence a suggestion: two histories with the same open records get the same one. | history.stet |
-| *Suggest a scheme* puts nothing on the sliders but such a suggestion or today's scheme, until Undo is pressed. | ../app.stet, ../views/advice.stet |
+| *Suggest a scheme* hands the sliders nothing but such a suggestion or today's scheme, until Undo is pressed. That they then show it is only tested. | ../app.stet, ../desk.stet, ../views/advice.stet |
 | No scheme with weights in steps of 5% has mistakes that cost less than the suggestion's, on the open records. No bar costs less than the "best bar" for its weights. | history.stet, suggest.stet |
 | A mistake that's called twice as bad costs twice as much. | priority.stet |
 | A verdict is better or worse exactly when the cost of the mistakes falls or rises from today's by at least two standard deviations, which takes at least four changed decisions. It's "the same" exactly when no known candidate's decision changes, and otherwise too close. | comparison.stet |
@@ -57,9 +70,9 @@ The page doesn't build if it breaks the limits in package.stet, or a `never uses
   of saved schemes can. Neither can read or move the sliders, apart from drawing a Load button.
 
 The limits say who may call what, and don't follow a value. They wouldn't stop a change that has one
-of those two views hand a result on through a new var or parameter, or offer advice of its own. So
-read with care any change to those views, to results.stet, archive.stet or invent.stet, or to
-package.stet.
+of those two views hand a result on through a new var or parameter, or offer advice of its own, or
+that has desk.stet write over the stored logbook. So read with care any change to those views, to
+results.stet, archive.stet, desk.stet or invent.stet, or to package.stet.
 
 ### Checked as it runs
 
@@ -70,7 +83,8 @@ Saved weights that don't add up to 100 are refused when they're loaded.
 - All that the page draws, does and saves, beyond the above. That includes handing each rule the right
   records, scheme and priority, passing the stored logbook in results.stet, and what Undo puts back.
   The page tests read the figures and drawings back, and compare them with arithmetic of their own.
-  They also check that tuning reveals nothing, and that no advice changes after a look.
+  They also check that tuning reveals nothing, that no advice changes after a look, and that a save
+  that the browser refuses reveals nothing.
 - The hints under the sliders, how a tie between suggestions is broken, how the other weights share
   what's left, and how high a dot is stacked.
 - The made-up records, and that none is both open and sealed.
@@ -83,13 +97,13 @@ Saved weights that don't add up to 100 are refused when they're loaded.
   *look*, and the page says that only the first was blind. No control deletes a look, except with its
   whole history, and saving the same scheme again just reopens its result.
 - A browser that can't save says so, and neither shows a sealed result nor starts a new history.
-  The sliders still work there.
 - If the stored logbook is damaged, the page says so until the next save, and goes back to the first
   history.
 - A verdict is McNemar's test at two standard deviations, with mistakes weighed as they were when
   the scheme was saved, which the page says beside it. It isn't adjusted for the number of looks.
 - A tie between suggestions goes to the one nearest today's scheme. A suggestion lets go of any holds.
-- Saved schemes are kept in the browser and shared by its tabs. Each tab has its own sliders.
+- The history and its saved schemes are kept in the browser and shared by its tabs, so a new history
+  in one tab changes the records in all. Each tab has its own sliders.
   If another tab changes the saved schemes while *New history* is asking, a yes erases nothing.
 - The seal guards against fooling yourself. Someone with the browser's debugger can read the records.
 
