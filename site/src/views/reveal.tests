@@ -182,3 +182,46 @@ test "a scheme that passes other people isn't said to do just what today's does"
   expect tab.texts(css(".reveal h2")) == ["It makes the same known mistakes as today's scheme"]
   expect tab.has_text(css(".why"), "So the sealed outcomes can't tell the two apart.")
 }
+
+test "a scheme that's better for all its extra mistakes gives the cost that makes it so" {
+  tab = open_tab("/")
+  tab.type("Which mistake is worse?", "Losing a good one is twice as bad")
+  save_at_bar(tab, 40)
+  for chosen in ["Both are as bad", "Passing a weak one is twice as bad"] {
+    tab.click("Back to tuning")
+    tab.type("Which mistake is worse?", chosen)
+    tab.click("Saved. See how it did")
+    expect tab.texts(css(".why")) == [
+      "On the sealed records, it mends 57 of today's mistakes and makes 72 new ones. "
+        + "Counting 2 for each good candidate turned away and 1 for each weak one passed, "
+        + "its mistakes cost 113 (1 good turned away, 111 weak passed) against today's 155 (58 and 39). "
+        + "That fall in cost is a gain too large to put down to luck. "
+        + "Judged as saved: Losing a good one is twice as bad.",
+    ]
+    expect tab.texts(css("#logbook td:nth-child(5)")) == ["Better Cost 113 against today's 155"]
+  }
+}
+
+test "a scheme that's worse for all its fewer mistakes gives the cost that makes it so" {
+  tab = open_tab("/")
+  tab.type("Which mistake is worse?", "Passing a weak one is twice as bad")
+  save_at_bar(tab, 50)
+  expect tab.texts(css(".rates > :last-child .figure b")) == ["38% wrong", "36% wrong"]
+  expect tab.texts(css(".why")) == [
+    "On the sealed records, it mends 39 of today's mistakes and makes 33 new ones. "
+      + "Counting 1 for each good candidate turned away and 2 for each weak one passed, "
+      + "its mistakes cost 163 (19 good turned away, 72 weak passed) against today's 136 (58 and 39). "
+      + "That rise in cost is a loss too large to put down to luck. "
+      + "Judged as saved: Passing a weak one is twice as bad.",
+  ]
+  expect tab.texts(css("#logbook td:nth-child(5)")) == ["Worse Cost 163 against today's 136"]
+}
+
+test "where both mistakes are as bad, the result just counts them" {
+  tab = open_tab("/")
+  save_at_bar(tab, 50)
+  expect tab.texts(css(".why")) == [
+    "On the sealed records, it mends 39 of today's mistakes and makes 33 new ones. "
+      + "Luck alone could account for that. Judged as saved: Both are as bad.",
+  ]
+}
