@@ -1,10 +1,12 @@
-import test_tabs { BrowserTab, css, open_tab }
+import json
+import test_tabs { BrowserTab, css, open_blank_tab, open_tab }
 import ../by_hand { todays_weights }
-import ../reading { expect_share }
+import ../reading { expect_share, weights_shown }
 import ../rules/history { peek_at_sealed }
 import ../rules/invent
 import ../rules/record { Record }
 import ../rules/priority
+import ../rules/scheme
 
 with test_tabs
 
@@ -224,4 +226,44 @@ test "where both mistakes are as bad, the result just counts them" {
     "On the sealed records, it mends 39 of today's mistakes and makes 33 new ones. "
       + "Luck alone could account for that. Judged as saved: Both are as bad.",
   ]
+}
+
+// The two costs that a place gives, yours and then today's.
+fn costs_in(tab: BrowserTab, place: Str) -> List<Int> {
+  text = tab.texts(css(place)).join(" ").lower_ascii()
+  ["cost ", "against today's "].filter_map(lead => text.cut_text(lead).1?.cut(' ').0.to_int())
+}
+
+test "whatever is saved, the figures beside its verdict bear it out" (
+  draft: scheme.Scheme,
+  saved_with: priority.Priority,
+) {
+  set_time_limit(120s)
+  tab = open_blank_tab()
+  tab.store(:session, "draft", json.encode(draft))
+  tab.visit("/")
+  tab.type("Which mistake is worse?", saved_with.label)
+  tab.click("Save and reveal")
+
+  (per_good, per_weak) = match saved_with {
+    :balanced => (1, 1)
+    :keep_good => (2, 1)
+    :stop_weak => (1, 2)
+  }
+
+  sealed = peek_at_sealed(invent.history(1))
+  yours = by_hand.six_counts(sealed, weights_shown(tab), draft.bar)
+  todays = by_hand.six_counts(sealed, todays_weights, 58)
+  cost = per_good * yours[0] + per_weak * yours[3]
+  cost_today = per_good * todays[0] + per_weak * todays[3]
+
+  // Where both mistakes are as bad, the number wrong is the cost.
+  expected: List<Int> = if saved_with == :balanced { [] } else { [cost, cost_today] }
+  for place in [".why", "#logbook td:nth-child(5)"] { expect costs_in(tab, place) == expected }
+
+  verdict = tab.texts(css("#logbook .badge"))
+  expect tab.has_text(css(".why"), "gain") == (verdict == ["Better"])
+  expect tab.has_text(css(".why"), "loss") == (verdict == ["Worse"])
+  if verdict == ["Better"] { expect cost < cost_today }
+  if verdict == ["Worse"] { expect cost > cost_today }
 }
