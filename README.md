@@ -52,6 +52,7 @@ These hold for all records and schemes. The files are in site/src/rules/ unless 
 | No scheme with weights in steps of 5% has mistakes that cost less than the suggestion's, on the open records. No bar costs less than the "best bar" for its weights. | history.stet, suggest.stet |
 | A mistake that's called twice as bad costs twice as much. | priority.stet |
 | A verdict is better or worse exactly when the cost of the mistakes falls or rises from today's by at least two standard deviations, which takes at least four changed decisions. It's "the same" exactly when no known candidate's decision changes, and otherwise too close. | comparison.stet |
+| The two costs that go with a verdict are the ones that it's judged by: the scheme's mistakes and today's, weighed by the same priority. | comparison.stet |
 | There's one sealed result for each saved scheme and no other. Its counts, verdict and dots come from the sealed records alone, and its verdict uses the priority that it was saved with. | history.stet, dots.stet |
 | A logbook starts empty, and none of its methods changes or removes an entry. | logbook.stet |
 | *New history* gives up saved schemes only after a yes. That it erases just those that it asked about is only tested. | ../app.stet |
@@ -101,6 +102,8 @@ Saved weights that don't add up to 100 are refused when they're loaded.
   history.
 - A verdict is McNemar's test at two standard deviations, with mistakes weighed as they were when
   the scheme was saved, which the page says beside it. It isn't adjusted for the number of looks.
+- If a scheme was saved with one mistake twice as bad, its result and its row give the cost of its
+  mistakes on the sealed records, and of today's. The worse mistake counts 2, and the other 1.
 - A tie between suggestions goes to the one nearest today's scheme. A suggestion lets go of any holds.
 - The history and its saved schemes are kept in the browser and shared by its tabs, so a new history
   in one tab changes the records in all. Each tab has its own sliders.

@@ -9,7 +9,7 @@
 .meter .notch { position: absolute; inset-block: -0.25rem; width: 2px; translate: -50%; color: var(--foreground) }
 
 .saved-name b { overflow-wrap: anywhere }
-.saved-name small { display: block; color: var(--muted-foreground); font-size: 0.78rem; font-weight: 400 }
+:is(.saved-name, .saved-verdict) small { display: block; color: var(--muted-foreground); font-size: 0.78rem; font-weight: 400 }
 
 #candidates :is(th, td) { padding-inline: 0.3rem; font-size: 0.81rem }
 @media (width >= 44rem) {

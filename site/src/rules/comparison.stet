@@ -10,13 +10,24 @@ pub type Verdict = better | worse | too_close | no_change
 // Only the known candidates whom the two schemes treat differently can tell them apart.
 pub data Changes { good_won: Size, good_lost: Size, weak_stopped: Size, weak_let_in: Size }
 
-pub data Comparison { tally: Tally, today: Tally, changes: Changes, verdict: Verdict }
+pub data Comparison {
+  tally: Tally,
+  today: Tally,
+  cost: Int,
+  cost_today: Int,
+  changes: Changes,
+  verdict: Verdict,
+}
 
 pub fn Changes.mended(self) -> Int { @good_won + @weak_stopped }
 pub fn Changes.broken(self) -> Int { @good_lost + @weak_let_in }
 
 pub fn compare(records: [Record], scheme: Scheme, priority: Priority) -> Comparison {
   claim result.tally == tally.count(records, scheme) and result.today == tally.count(records, today)
+
+  // The page shows these two costs, and they're the ones that the verdict goes by.
+  claim result.cost == cost(result.tally, priority)
+    and result.cost_today == cost(result.today, priority)
 
   // A scheme is never called better unless its mistakes really cost less, nor the reverse.
   claim if result.verdict == :better { cost(result.tally, priority) < cost(result.today, priority) }
@@ -42,9 +53,12 @@ pub fn compare(records: [Record], scheme: Scheme, priority: Priority) -> Compari
 
   changes = changes_from_today(records, scheme)
   proof savings_add_up(records, scheme, priority)
+  (counts, counts_today) = (tally.count(records, scheme), tally.count(records, today))
   Comparison {
-    tally: tally.count(records, scheme),
-    today: tally.count(records, today),
+    tally: counts,
+    today: counts_today,
+    cost: priority.cost(counts.good_turned_away, counts.weak_passed),
+    cost_today: priority.cost(counts_today.good_turned_away, counts_today.weak_passed),
     changes,
     verdict: judge(changes, priority),
   }

@@ -10,6 +10,10 @@ pub table Priority | label: Str                           | good_turned_away: In
 
 pub Priority is Json
 
+pub fn Priority.cost(self, good_turned_away: Int, weak_passed: Int) -> Int {
+  good_turned_away * @good_turned_away + weak_passed * @weak_passed
+}
+
 // The costs are what the labels say. The claims about suggestions and verdicts all rest on them.
 claim every priority: Priority {
   (good, weak) = (priority.good_turned_away, priority.weak_passed)

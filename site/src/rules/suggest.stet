@@ -62,7 +62,7 @@ pub fn best_bar(records: [Record], weights: Weights, priority: Priority) -> Opti
 }
 
 fn cost(made: Mistakes, priority: Priority) -> Int {
-  made.good_turned_away * priority.good_turned_away + made.weak_passed * priority.weak_passed
+  priority.cost(made.good_turned_away, made.weak_passed)
 }
 
 // A tie goes to the scheme that asks the service to change less.

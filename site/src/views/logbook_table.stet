@@ -75,7 +75,12 @@ view Cell(position: Size, trial: Trial, field: Str) {
     "look" => "{look}"
     "wrong_open" => "{wrong(trial.open.tally)}"
     "wrong_sealed" => <b>{wrong(trial.sealed.tally)}</b>
-    "verdict" => <VerdictBadge verdict={trial.sealed.verdict}/>
+    "verdict" => <span class="saved-verdict">
+      <VerdictBadge verdict={trial.sealed.verdict}/>
+      if trial.entry.priority != :balanced {
+        " " <small>"Cost {trial.sealed.cost} against today's {trial.sealed.cost_today}"</small>
+      }
+    </span>
     else => {
       <button
         class="ghost small"

@@ -5,6 +5,7 @@ import ../archive
 import ../results
 import ../rules/comparison { Comparison, Verdict }
 import ../rules/history { Trial }
+import ../rules/priority { Priority }
 import ../rules/tally { Tally }
 import ./axis { Axis, BarLine }
 import ./lanes { Lanes }
@@ -17,11 +18,14 @@ table title(verdict: Verdict) -> Str {
   :no_change => "It makes the same known mistakes as today's scheme"
 }
 
-table reason(verdict: Verdict) -> Str {
-  :better    => "That gain is too large to put down to luck."
-  :worse     => "That loss is too large to put down to luck."
-  :too_close => "Luck alone could account for that."
-  :no_change => "So the sealed outcomes can't tell the two apart."
+table reason(verdict: Verdict, priority: Priority) -> Str {
+  :better    | :balanced => "That gain is too large to put down to luck."
+  :better    | _         => "That fall in cost is a gain too large to put down to luck."
+  :worse     | :balanced => "That loss is too large to put down to luck."
+  :worse     | _         => "That rise in cost is a loss too large to put down to luck."
+  :too_close | :balanced => "Luck alone could account for that."
+  :too_close | _         => "Luck alone could account for any difference in cost."
+  :no_change | _         => "So the sealed outcomes can't tell the two apart."
 }
 
 pub view Reveal() {
@@ -68,10 +72,25 @@ view Summary(trial: Trial) {
     <h2 class="verdict-{verdict.name}">{title(verdict)}</h2>
     <p class="why">
       "On the sealed records, it mends {changes.mended()} of today's mistakes and makes "
-      "{changes.broken().with_noun("new one", "new ones")}. {reason(verdict)} "
-      "{words.judged_by(entry.priority)}."
+      "{changes.broken().with_noun("new one", "new ones")}. "
+      if entry.priority != :balanced {
+        <Cost comparison={trial.sealed} priority={entry.priority}/>
+      }
+      "{reason(verdict, entry.priority)} {words.judged_by(entry.priority)}."
     </p>
   </hgroup>
+}
+
+// Where one mistake is worse, the number wrong doesn't explain a verdict.
+view Cost(comparison: Comparison, priority: Priority) {
+  (yours, today) = (comparison.tally, comparison.today)
+
+  "Counting {priority.good_turned_away} for each good candidate turned away and "
+  "{priority.weak_passed} for each weak one passed, its mistakes cost "
+  <b>"{comparison.cost}"</b>
+  " ({yours.good_turned_away} good turned away, {yours.weak_passed} weak passed) against today's "
+  <b>"{comparison.cost_today}"</b>
+  " ({today.good_turned_away} and {today.weak_passed}). "
 }
 
 view Rates(title: Str, comparison: Comparison) {

@@ -262,8 +262,8 @@ test "whatever is saved, the figures beside its verdict bear it out" (
   for place in [".why", "#logbook td:nth-child(5)"] { expect costs_in(tab, place) == expected }
 
   verdict = tab.texts(css("#logbook .badge"))
-  expect tab.has_text(css(".why"), "gain") == (verdict == ["Better"])
-  expect tab.has_text(css(".why"), "loss") == (verdict == ["Worse"])
+  expect tab.has_text(css(".why"), " gain ") == (verdict == ["Better"])
+  expect tab.has_text(css(".why"), " loss ") == (verdict == ["Worse"])
   if verdict == ["Better"] { expect cost < cost_today }
   if verdict == ["Worse"] { expect cost > cost_today }
 }
