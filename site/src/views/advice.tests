@@ -1,4 +1,4 @@
-import test_tabs { BrowserTab, css, open_tab }
+import test_tabs { BrowserTab, css, open_tab, wait }
 import ../by_hand
 import ../reading { expect_plot, weights_shown }
 import ../rules/invent
@@ -40,6 +40,67 @@ test "a suggestion goes on the sliders, and one Undo takes it off though it was 
   expect tab.is_visible("That's the suggested scheme already.")
   tab.click("Undo")
   expect_plot(tab, [10, 18, 27, 45], 58)
+}
+
+test "Undo puts back the holds too" {
+  tab = open_tab("/")
+  tab.type("Coding weight", "10")
+  tab.click("Hold Coding")
+  tab.click("Suggest a scheme")
+  expect_plot(tab, [15, 40, 35, 10], 55)
+  expect tab.count(css(".weight [aria-pressed=true]")) == 0
+
+  tab.click("Undo")
+  expect weights_shown(tab) == [10, 18, 27, 45] and tab.value("Passing bar") == "58"
+  expect tab.count(css(".weight [aria-pressed=true]")) == 1 and tab.is_disabled("Coding weight")
+}
+
+test "moving the bar withdraws Undo, and moving it back doesn't offer it again" {
+  tab = open_tab("/")
+  tab.click("Suggest a scheme")
+  expect tab.is_visible("Undo")
+  for bar in ["60", "55"] {
+    tab.type("Passing bar", bar)
+    expect not tab.is_visible("Undo")
+  }
+}
+
+test "a new history withdraws Undo" {
+  tab = open_tab("/")
+  tab.click("Suggest a scheme")
+  expect tab.is_visible("Undo")
+  tab.click("New history")
+  expect not tab.is_visible("Undo")
+}
+
+test "a second suggestion replaces the first one's Undo" {
+  tab = open_tab("/")
+  tab.click("Suggest a scheme")
+  tab.type("Which mistake is worse?", "Passing a weak one is twice as bad")
+  tab.click("Suggest a scheme")
+  expect weights_shown(tab) == [20, 45, 25, 10] and tab.value("Passing bar") == "56"
+  expect tab.count("Undo") == 1
+
+  tab.click("Undo")
+  expect weights_shown(tab) == [15, 40, 35, 10] and tab.value("Passing bar") == "55"
+  expect not tab.is_visible("Undo")
+}
+
+test "Undo times out ten seconds after its own suggestion" {
+  tab = open_tab("/")
+  for choice in ["Both are as bad", "Passing a weak one is twice as bad"] {
+    tab.type("Which mistake is worse?", choice)
+    tab.click("Suggest a scheme")
+    wait(9s)
+    expect tab.is_visible("Undo")
+  }
+
+  tab.click("Suggest a scheme")
+  wait(2s)
+  expect not tab.is_visible("Undo")
+  tab.type("Which mistake is worse?", "Both are as bad")
+  tab.click("Suggest a scheme")
+  expect tab.is_visible("Undo")
 }
 
 test "the suggestion follows which mistake is worse" {
