@@ -2,6 +2,7 @@ import test_tabs { BrowserTab, css, open_tab, wait }
 import ../by_hand
 import ../reading { expect_plot, weights_shown }
 import ../rules/invent
+import ../tuning { Control, operate }
 
 with test_tabs
 
@@ -101,6 +102,51 @@ test "Undo times out ten seconds after its own suggestion" {
   tab.type("Which mistake is worse?", "Both are as bad")
   tab.click("Suggest a scheme")
   expect tab.is_visible("Undo")
+}
+
+data Shown { weights: List<Int>, bar: Text, held: List<Text> }
+
+fn shown(tab: BrowserTab) -> Shown {
+  Shown {
+    weights: weights_shown(tab),
+    bar: tab.value("Passing bar"),
+    held: tab.texts(css(".weight:has([aria-pressed=true]) label")),
+  }
+}
+
+type Step = tune(Control) | save | new_history
+
+// `undoes_to` is what an Undo should put back, by the rule in README.md, if there should be one.
+fn take_step(tab: BrowserTab, step: Step, edit undoes_to: Shown?) {
+  before = shown(tab)
+  match step {
+    :save => for target in [css(".save-row button"), "Back to tuning"] { tab.click(target) }
+    :new_history => {
+      tab.click("New history")
+      if tab.is_visible("Start over") { tab.click("Start over") }
+      undoes_to = none
+    }
+    :tune(control) => {
+      if not operate(tab, control) { return }
+      if control == :undo { expect undoes_to == shown(tab) }
+      if shown(tab) != before or control is :undo | :load | :back_to_todays {
+        undoes_to = if control == :suggest { before } else { none }
+      }
+    }
+  }
+
+  expect tab.count(css("button", text: "Undo")) == if undoes_to is none { 0 } else { 1 }
+}
+
+test "whatever she does, Undo is offered only while it would take back nothing but its suggestion" (
+  before: [Step; 2],
+  after: [Step; 2],
+) {
+  set_time_limit(120s)
+  tab = open_tab("/")
+  var undoes_to: Shown? = none
+  steps = before.list() + [Step.tune(:suggest)] + after.list() + [Step.tune(:undo)]
+  for step in steps { take_step(tab, step, edit undoes_to) }
 }
 
 test "the suggestion follows which mistake is worse" {
