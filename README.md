@@ -48,7 +48,8 @@ These hold for all records and schemes. The files are in site/src/rules/ unless 
 | The mistakes worked out for each bar are the ones that the bar really makes. | mistakes.stet |
 | A question set's row has the passes and both mistakes of just those who took it. The sets' mistakes add up to the whole's. | question_sets.stet, ../views/set_table.stet |
 | Sealed records never influence a suggestion: two histories with the same open records get the same one. | history.stet |
-| *Suggest a scheme* hands the sliders nothing but such a suggestion or today's scheme, until Undo is pressed. That they then show it is only tested. | ../app.stet, ../desk.stet, ../views/advice.stet |
+| *Suggest a scheme* hands the sliders nothing but such a suggestion, and it's undone only when Undo is pressed. That they then show it is only tested. | ../app.stet, sliders.stet, ../views/advice.stet |
+| Undo puts back the weights, the bar and the holds from just before the latest suggestion. After any change to those, or a load, it has nothing to put back until the next suggestion. That its button then goes is only tested. | sliders.stet |
 | No scheme with weights in steps of 5% has mistakes that cost less than the suggestion's, on the open records. No bar costs less than the "best bar" for its weights. | history.stet, suggest.stet |
 | A mistake that's called twice as bad costs twice as much. | priority.stet |
 | A verdict is better or worse exactly when the cost of the mistakes falls or rises from today's by at least two standard deviations, which takes at least four changed decisions. It's "the same" exactly when no known candidate's decision changes, and otherwise too close. | comparison.stet |
@@ -82,7 +83,7 @@ Saved weights that don't add up to 100 are refused when they're loaded.
 ### Only tested
 
 - All that the page draws, does and saves, beyond the above. That includes handing each rule the right
-  records, scheme and priority, passing the stored logbook in results.stet, and what Undo puts back.
+  records, scheme and priority, and passing the stored logbook in results.stet.
   The page tests read the figures and drawings back, and compare them with arithmetic of their own.
   They also check that tuning reveals nothing, that no advice changes after a look, and that a save
   that the browser refuses reveals nothing.
@@ -105,6 +106,11 @@ Saved weights that don't add up to 100 are refused when they're loaded.
 - If a scheme was saved with one mistake twice as bad, its result and its row give the cost of its
   mistakes on the sealed records, and of today's. The worse mistake counts 2, and the other 1.
 - A tie between suggestions goes to the one nearest today's scheme. A suggestion lets go of any holds.
+- A suggestion has an Undo for ten seconds, which puts back the weights, the bar and the holds from
+  just before it. It's withdrawn for good once, in this tab, she changes any of those, loads a scheme,
+  goes back to today's or starts a new history. A later suggestion that moves the sliders replaces it.
+  Saving, choosing which mistake is worse, or being told that it's the suggested scheme already
+  doesn't withdraw it. Nor does a press that moves nothing, or a finger that scrolls over the plot.
 - The history and its saved schemes are kept in the browser and shared by its tabs, so a new history
   in one tab changes the records in all. Each tab has its own sliders.
   If another tab changes the saved schemes while *New history* is asking, a yes erases nothing.

@@ -3,10 +3,9 @@ import widgets/dialog
 import widgets/toasts
 import widgets/tooltips
 import ./archive
-import ./desk
 import ./rules/history { History }
 import ./rules/logbook { Logbook }
-import ./rules/scheme { today }
+import ./rules/sliders { Sliders }
 import ./views/advice { Advice }
 import ./views/candidate_table { CandidateTable }
 import ./views/controls { Controls }
@@ -26,11 +25,10 @@ claim before archive.start_next_history(given_up) {
   given_up.entries.is_empty() or dialog.confirm returned true
 }
 
-// Unless Undo was pressed, a scheme that's loaded is today's, or just what History.suggestion gave,
-// which no sealed record can influence.
-claim before desk.load(loaded) {
-  loaded == today or History.suggestion returned loaded or toasts.show_with_button returned true
-}
+// A suggestion is just what History.suggestion gave, which no sealed record can influence, and it's
+// taken back only when Undo is pressed.
+claim before Sliders.take_suggestion(_, scheme) { History.suggestion returned scheme }
+claim before Sliders.undo(_) { toasts.show_with_button returned true }
 
 view Page() {
   <div class="page">

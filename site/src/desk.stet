@@ -6,6 +6,7 @@ import ./rules/priority { Priority }
 import ./rules/rebalance
 import ./rules/record { Part, Score }
 import ./rules/scheme { Percent, Scheme, Weights, today }
+import ./rules/sliders { Setting, Sliders }
 import ./rules/tally
 
 // Two weights have to stay free, since neither could move without the other.
@@ -17,9 +18,12 @@ live stored_draft = storage.slot("draft", today, area: :session, shows_notice: f
 live stored_priority =
   storage.slot("priority", Priority.balanced, area: :session, shows_notice: false)
 
-pub live draft = @stored_draft.value
+var sliders = Sliders(@stored_draft.value)
+
+pub live draft = @sliders.now.scheme
+pub live held = @sliders.now.held
+pub live undoes_to = @sliders.undoes_to
 pub live priority = @stored_priority.value
-pub var held: List<Part> = []
 
 // The slider that moved last, and the weights from before it did. Each move starts from those, so
 // sliding to 100 and back doesn't wipe out the proportions of the others.
@@ -30,7 +34,7 @@ pub live counts_today = tally.count(archive.history.open, today)
 pub live is_sliding = @grip is not none
 pub live can_hold_more = @held.size < max_held
 
-pub fn set_bar(bar: Score) { @stored_draft.set(Scheme { ..@draft, bar }) }
+pub fn set_bar(bar: Score) { slide_to(Scheme { ..@draft, bar }) }
 
 pub fn set_priority(chosen: Priority) { @stored_priority.set(chosen) }
 
@@ -42,28 +46,46 @@ pub fn set_weight(part: Part, wanted: Percent) {
   }
 
   @grip = (part, start)
-  @stored_draft.set(Scheme { ..@draft, weights: rebalance.move(start, part, wanted, @held) })
+  slide_to(Scheme { ..@draft, weights: rebalance.move(start, part, wanted, @held) })
+}
+
+fn slide_to(scheme: Scheme) {
+  @sliders.adjust(Setting { scheme, held: @held })
+  @stored_draft.set(@draft)
 }
 
 pub fn toggle_hold(part: Part) {
   @grip = none
   if @held.has(part) {
-    @held.retain(other => other != part)
+    @sliders.adjust(Setting { scheme: @draft, held: @held.filter(other => other != part) })
   } else if @can_hold_more {
-    @held.push(part)
+    @sliders.adjust(Setting { scheme: @draft, held: @held + [part] })
   }
 }
 
-// A claim in app.stet says which schemes may come this way.
-pub fn load(scheme: Scheme) {
-  claim before put_on_sliders(put) { put == scheme }
-
-  put_on_sliders(scheme)
+pub fn load_today() {
+  @sliders.load(today)
+  settle()
 }
 
-pub fn load_saved(entry: Entry) { put_on_sliders(entry.scheme) }
+pub fn load_saved(entry: Entry) {
+  @sliders.load(entry.scheme)
+  settle()
+}
 
-fn put_on_sliders(scheme: Scheme) {
-  @stored_draft.set(scheme)
-  (@held, @grip) = ([], none)
+// Claims in app.stet say which schemes may come this way, and when one may be undone.
+pub fn take_suggestion(scheme: Scheme) {
+  @sliders.take_suggestion(scheme)
+  settle()
+}
+
+pub fn undo() {
+  @sliders.undo()
+  settle()
+}
+
+// The whole scheme has been replaced, so the next slide starts from it, and so does a reload.
+fn settle() {
+  @grip = none
+  @stored_draft.set(@draft)
 }

@@ -16,6 +16,17 @@ pub type Control =
   | back_to_todays
   | load
 
+// A bar of 55 is where the first suggestion puts it, so that one may change nothing.
+pub fn all_controls() -> List<Control> {
+  others: List<Control> = [
+    :suggest, :undo, :bar(55), :bar(60), :best_bar, :plot, :back_to_todays, :load,
+  ]
+  others
+    + Part.all.map(part => Control.weight(part, 30))
+    + Part.all.map(part => Control.hold(part))
+    + Priority.all.map(chosen => Control.priority(chosen))
+}
+
 // Returns false if the page doesn't offer that control just now.
 pub fn operate(tab: BrowserTab, control: Control) -> Bool {
   (target, typed): (Text, Text?) = match control {
@@ -32,6 +43,13 @@ pub fn operate(tab: BrowserTab, control: Control) -> Bool {
   }
 
   if not tab.is_visible(target) or tab.is_disabled(target) { return false }
-  if typed is some(text) { tab.type(target, text) } else { tab.click(target) }
+
+  // Buttons are pressed by key, since a pile of toasts can cover one for a few seconds.
+  match typed {
+    some(text) => tab.type(target, text)
+    none if control == :plot => tab.click(target)
+    none => tab.press_in(target, "enter")
+  }
+
   true
 }

@@ -4,13 +4,13 @@ import widgets/toasts
 import ../archive
 import ../desk
 import ../rules/priority { Priority }
+import ../rules/sliders { Sliders }
 import ../rules/suggest
 
 pub view Advice() {
-  // So the claim on desk.load, in app.stet, covers all that the button puts on the sliders.
-  claim never uses desk.load_saved
-  claim never uses desk.set_weight
-  claim never uses desk.set_bar
+  // So the claims in app.stet cover all that the button puts on the sliders.
+  claim never uses Sliders.adjust
+  claim never uses Sliders.load
 
   <section class="panel" aria-label="Suggestion">
     <label>
@@ -23,19 +23,22 @@ pub view Advice() {
   </section>
 }
 
-action apply_suggestion() {
-  overlap if running
-
-  before = desk.draft
+fn apply_suggestion() {
   suggested = archive.history.suggestion(desk.priority)
-  if suggested == before {
-    toasts.show("That's the suggested scheme already.")
-    return
-  }
+  if suggested == desk.draft { return toasts.show("That's the suggested scheme already.") }
+  desk.take_suggestion(suggested)
+}
 
-  desk.load(suggested)
+// Stopping this takes its toast away.
+task offer_undo {
+  run while desk.undoes_to is not none
+  restart on desk.undoes_to
+
+  claim never uses Sliders.adjust
+  claim never uses Sliders.load
+
   notice = "This is the best fit to the open records, in steps of {suggest.step}%."
-  if await toasts.show_with_button(notice, "Undo") { desk.load(before) }
+  if await toasts.show_with_button(notice, "Undo") { desk.undo() }
 }
 
 pub view BestBar() {

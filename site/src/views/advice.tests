@@ -2,7 +2,7 @@ import test_tabs { BrowserTab, css, open_tab, wait }
 import ../by_hand
 import ../reading { expect_plot, weights_shown }
 import ../rules/invent
-import ../tuning { Control, operate }
+import ../tuning { Control, all_controls, operate }
 
 with test_tabs
 
@@ -120,7 +120,7 @@ type Step = tune(Control) | save | new_history
 fn take_step(tab: BrowserTab, step: Step, edit undoes_to: Shown?) {
   before = shown(tab)
   match step {
-    :save => for target in [css(".save-row button"), "Back to tuning"] { tab.click(target) }
+    :save => for target in [css(".save-row button"), "Close"] { tab.click(target) }
     :new_history => {
       tab.click("New history")
       if tab.is_visible("Start over") { tab.click("Start over") }
@@ -138,15 +138,24 @@ fn take_step(tab: BrowserTab, step: Step, edit undoes_to: Shown?) {
   expect tab.count(css("button", text: "Undo")) == if undoes_to is none { 0 } else { 1 }
 }
 
-test "whatever she does, Undo is offered only while it would take back nothing but its suggestion" (
-  before: [Step; 2],
-  after: [Step; 2],
-) {
+test "whatever she does, Undo is offered only while it would take back nothing but its suggestion" {
   set_time_limit(120s)
+  all = all_controls().map(control => Step.tune(control)) + [Step.save, Step.new_history]
+  tried = all[each(0..all.size)]
+  (suggest, undo) = (Step.tune(:suggest), Step.tune(:undo))
+  steps: List<Step> = [
+    :save, :tune(:weight(:coding, 10)), :tune(:hold(:coding)),
+    suggest, tried, undo,
+    suggest, tried, suggest, undo,
+  ]
+
   tab = open_tab("/")
   var undoes_to: Shown? = none
-  steps = before.list() + [Step.tune(:suggest)] + after.list() + [Step.tune(:undo)]
   for step in steps { take_step(tab, step, edit undoes_to) }
+
+  last = shown(tab)
+  tab.reload()
+  expect shown(tab) == Shown { ..last, held: [] } and not tab.is_visible("Undo")
 }
 
 test "the suggestion follows which mistake is worse" {

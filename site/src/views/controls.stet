@@ -12,7 +12,7 @@ pub view Controls() {
   <section class="panel">
     <header>
       <h2>"Your scheme"</h2>
-      <button class="ghost small" disabled={desk.draft == today} on.click={desk.load(today)}>
+      <button class="ghost small" disabled={desk.draft == today} on.click={desk.load_today()}>
         <Icon name={icons.rotate_ccw}/>"Back to today's"
       </button>
     </header>

@@ -4,7 +4,6 @@ import widgets/dialog
 import widgets/toasts
 import ../archive
 import ../desk
-import ../rules/scheme { today }
 
 pub view Masthead() {
   <header class="masthead">
@@ -43,6 +42,6 @@ action start_new_history() {
     return toasts.show(refusal.message, kind: :error, duration: 10s)
   }
 
-  desk.load(today)
+  desk.load_today()
   toasts.show("This is history {archive.history_number}. Its clients reward different things.")
 }

@@ -26,7 +26,9 @@ pub view Plot() {
   </section>
 }
 
-data Drag { pointer: Int, bar_before: Score }
+// A finger may only be starting to scroll, which mustn't move the bar and so withdraw Undo.
+// `undecided_from` is where it landed, until it has gone further sideways than up or down.
+data Drag { pointer: Int, bar_before: Score, undecided_from: (F64, F64)? }
 
 // Pressing or dragging anywhere on the charts moves the bar.
 view BarDragArea(children: view()) {
@@ -34,10 +36,20 @@ view BarDragArea(children: view()) {
 
   fn start(event: PointerEvent) {
     if event.button != 0 or @drag is not none { return }
-    @drag = Drag { pointer: event.id, bar_before: desk.draft.bar }
+    undecided_from = if event.touch { (event.client_x, event.client_y) } else { none }
+    @drag = Drag { pointer: event.id, bar_before: desk.draft.bar, undecided_from }
+    move(event)
+  }
 
-    // A finger may only be starting to scroll.
-    if not event.touch { follow(event) }
+  fn move(event: PointerEvent) {
+    if edit @drag is some(drag)
+        and drag.pointer == event.id
+        and drag.undecided_from is some((x, y)) {
+      if (event.client_x - x).abs() <= (event.client_y - y).abs() { return }
+      drag.undecided_from = none
+    }
+
+    follow(event)
   }
 
   fn follow(event: PointerEvent) {
@@ -59,7 +71,7 @@ view BarDragArea(children: view()) {
     class="plot draggable"
     class.gliding={not desk.is_sliding}
     on.pointerdown={start(event)}
-    on.pointermove={follow(event)}
+    on.pointermove={move(event)}
     on.pointerup={finish(event)}
     on.pointercancel={cancel()}
   >

@@ -92,6 +92,25 @@ test "a finger that scrolls over the plot leaves the bar alone, and one that sli
   expect tab.value("Passing bar") == "40"
 }
 
+test "a scroll over the plot, or a press on the bar where it stands, doesn't withdraw Undo" {
+  set_time_limit(120s)
+  tab = open_blank_tab()
+  tab.add_touch_screen()
+  tab.visit("/")
+  tab.click("Suggest a scheme")
+  for (bar, ys) in [(55, [200.0].list()), (30, [195.0, 150.0, 80.0].list())] {
+    tab.finger_down(css("#plot"), x_of(tab, bar), 200.0)
+    for y in ys { tab.finger_move(css("#plot"), x_of(tab, bar), y) }
+    tab.finger_up()
+    expect tab.value("Passing bar") == "55" and tab.is_visible("Undo")
+  }
+
+  tab.finger_down(css("#plot"), x_of(tab, 55), 200.0)
+  for bar in [40, 55] { tab.finger_move(css("#plot"), x_of(tab, bar), 200.0) }
+  tab.finger_up()
+  expect tab.value("Passing bar") == "55" and not tab.is_visible("Undo")
+}
+
 test "the dots and the markers are drawn in the right places" {
   tab = open_tab("/")
   bar = tab.bounding_box(css("#plot .bar-line"))
