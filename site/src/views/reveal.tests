@@ -267,3 +267,13 @@ test "whatever is saved, the figures beside its verdict bear it out" (
   if verdict == ["Better"] { expect cost < cost_today }
   if verdict == ["Worse"] { expect cost > cost_today }
 }
+
+test "after a save by Enter, closing the result leaves the focus on the button that reopens it" {
+  tab = open_tab("/")
+  tab.type("Passing bar", "50")
+  tab.type("Name for this scheme", "Lower")
+  tab.press("enter")
+  expect tab.texts(css(".which b")) == ["Lower"]
+  tab.press("escape")
+  expect tab.is_focused("Saved. See how it did")
+}
