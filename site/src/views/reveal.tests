@@ -1,5 +1,5 @@
 import json
-import test_tabs { BrowserTab, css, open_blank_tab, open_tab }
+import test_tabs { BrowserTab, css, open_blank_tab, open_tab, wait }
 import ../by_hand { todays_weights }
 import ../reading { expect_share, weights_shown }
 import ../rules/history { peek_at_sealed }
@@ -276,4 +276,47 @@ test "after a save by Enter, closing the result leaves the focus on the button t
   expect tab.texts(css(".which b")) == ["Lower"]
   tab.press("escape")
   expect tab.is_focused("Saved. See how it did")
+}
+
+type Opening = enter_in_name | key_on_save | click_on_save | saved_button | table_row
+type Closing = escape | back_to_tuning | close | outside
+
+test "however a result is opened and closed, the focus goes to the button that opens it again" {
+  set_time_limit(120s)
+  opening = Opening.all[each(0..Opening.all.size)]
+  tab = open_tab("/")
+  for index, closing in Closing.all {
+    tab.type("Passing bar", "{50 + index}")
+    if opening is :saved_button | :table_row {
+      for step in ["Save and reveal", "Close"] { tab.click(step) }
+    }
+
+    button = if opening == :table_row {
+      "Result of look {index + 1}"
+    } else {
+      "Saved. See how it did"
+    }
+
+    match opening {
+      :enter_in_name => tab.press_in("Name for this scheme", "enter")
+      :key_on_save => tab.press_in("Save and reveal", "enter")
+      :click_on_save => tab.click("Save and reveal")
+      :saved_button | :table_row => tab.press_in(button, "enter")
+    }
+
+    expect tab.is_focused(css(".reveal hgroup"))
+    wait(1s)
+    match closing {
+      :escape => tab.press("escape")
+      :back_to_tuning => tab.click("Back to tuning")
+      :close => tab.press_in("Close", "enter")
+      :outside => {
+        tab.point_at(css(".reveal"), -20.0, 20.0)
+        tab.pointer_down()
+        tab.pointer_up()
+      }
+    }
+
+    expect not tab.is_visible(css(".reveal")) and tab.is_focused(button)
+  }
 }
