@@ -98,6 +98,7 @@ Saved weights that don't add up to 100 are refused when they're loaded.
 - The sliders never show sealed results, even after a save. Each new scheme that's saved is another
   *look*, and the page says that only the first was blind. No control deletes a look, except with its
   whole history, and saving the same scheme again just reopens its result.
+- Closing the result of a save puts the focus on *Saved. See how it did*.
 - A browser that can't save says so, and neither shows a sealed result nor starts a new history.
 - If the stored logbook is damaged, the page says so until the next save, and goes back to the first
   history.

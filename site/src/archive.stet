@@ -18,6 +18,7 @@ pub var shown: Size? = none
 live stored =
   storage.slot("logbook", Logbook(1), shows_notice: false, on.outside_change: @shown = none)
 
+pub live is_showing = @shown is not none
 pub live logbook = @stored.value
 pub live is_unreadable = @stored.is_unreadable
 pub live history_number = @logbook.history_number

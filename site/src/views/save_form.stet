@@ -6,6 +6,7 @@ import ../desk
 
 pub view SaveForm() {
   var name = ""
+  var has_just_saved = false
   live position = archive.logbook.find(desk.draft)
   live looks = archive.logbook.entries.size
 
@@ -15,7 +16,15 @@ pub view SaveForm() {
       return toasts.show(refusal.message, kind: :error, duration: 10s)
     }
 
-    @name = ""
+    (@name, @has_just_saved) = ("", true)
+  }
+
+  // A dialog gives the focus back to where it was, but a save takes the name field away.
+  task take_focus_after_result {
+    run while @has_just_saved and not archive.is_showing
+
+    Window.focus("save")
+    @has_just_saved = false
   }
 
   sealed_count = archive.history.sealed_count()
@@ -46,7 +55,7 @@ pub view SaveForm() {
           value={edit @name}
         />
       }
-      <button class="primary">
+      <button id="save" class="primary">
         if @position is none { "Save and reveal" } else { "Saved. See how it did" }
       </button>
     </div>
