@@ -320,3 +320,15 @@ test "however a result is opened and closed, the focus goes to the button that o
     expect not tab.is_visible(css(".reveal")) and tab.is_focused(button)
   }
 }
+
+test "a result stays open while another tab saves, and goes with its history" {
+  (reading, other) = (open_tab("/"), open_tab("/"))
+  save_at_bar(reading, 50)
+  shown = reading.texts(css(".reveal"))
+  save_at_bar(other, 51)
+  expect reading.texts(css(".reveal")) == shown and reading.has_text(css(".which"), "Bar 50")
+
+  for step in ["Back to tuning", "New history", "Start over"] { other.click(step) }
+  save_at_bar(other, 50)
+  expect not reading.is_visible(css(".reveal"))
+}
