@@ -39,6 +39,58 @@ test "whatever another tab does meanwhile, a yes erases only the schemes that it
   if steps.is_empty() { expect listed(other).is_empty() }
 }
 
+fn stored_logbook(tab: BrowserTab) -> Text {
+  tab.stored(:local, "logbook") else panic("a scheme was saved")
+}
+
+test "whatever another tab does, a result stays as it is until its look is gone" {
+  set_time_limit(120s)
+  steps = meanwhile[each(0..meanwhile.size)]
+  (reading, other) = (open_tab("/"), open_tab("/"))
+  perform(reading, :save, 40)
+  reading.click("Result of look 1")
+  var expected = reading.texts(css(".reveal"))
+  expect expected.size == 1
+
+  // After a new history, this saves the same scheme, with the same name and position.
+  for step in steps {
+    perform(other, step, if expected.is_empty() { 40 } else { 41 })
+    if step == :start_over { expected = [] }
+    expect reading.texts(css(".reveal")) == expected
+  }
+}
+
+// A tab that was asleep hears of several changes as one.
+test "whatever takes its look's place in storage, a result closes for good, and never changes" {
+  set_time_limit(120s)
+  tab = open_tab("/")
+  perform(tab, :save, 40)
+  tab.click("Result of look 1")
+  (read_first, text) = (tab.texts(css(".reveal")), stored_logbook(tab))
+
+  // An open tab keeps the last logbook that it could read, so damage doesn't take the look away.
+  tab.store(:local, "logbook", text.replace("]}", ""))
+  expect tab.texts(css(".reveal")) == read_first and listed(tab) == ["At 40"]
+
+  replacements: List<Text?> = [
+    text.replace(`"history_number":1`, `"history_number":2`),
+    text.replace(`"bar":40`, `"bar":41`),
+    text.replace("balanced", "keep_good"),
+    text.replace("At 40", "Another"),
+    none,
+  ]
+  replacement = replacements[each(0..replacements.size)]
+  always(
+    () => tab.texts(css(".reveal")).all(now => read_first.has(now)),
+    () => {
+      for stored in [replacement, some(text)] {
+        tab.store(:local, "logbook", stored)
+        expect not tab.is_visible(css(".reveal"))
+      }
+    },
+  )
+}
+
 // What the page has to say about the history, its seal and the looks at it.
 fn account(tab: BrowserTab) -> List<Text> {
   tab.texts(css("#logbook, .seal-note, #sets td:nth-child(3)"))
@@ -87,8 +139,7 @@ test "however the logbook is damaged, the page says so and doesn't call the seal
   tab = open_tab("/")
   expect tab.has_text(css("main"), "unbroken") and not tab.has_text(css("main"), "couldn't be read")
   perform(tab, :save, 40)
-  text = tab.stored(:local, "logbook") else panic("a scheme was saved")
-  tab.store(:local, "logbook", text.replace(sound, damaged))
+  tab.store(:local, "logbook", stored_logbook(tab).replace(sound, damaged))
   tab.reload()
   expect tab.has_text(css("main"), "couldn't be read") and not tab.has_text(css("main"), "unbroken")
 }
