@@ -114,6 +114,7 @@ Saved weights that don't add up to 100 are refused when they're loaded.
   doesn't withdraw it. Nor does a press that moves nothing, or a finger that scrolls over the plot.
 - The history and its saved schemes are kept in the browser and shared by its tabs, so a new history
   in one tab changes the records in all. Each tab has its own sliders.
+  An open result stays as it is, whatever another tab saves, and closes only when its look is gone.
   If another tab changes the saved schemes while *New history* is asking, a yes erases nothing.
 - The seal guards against fooling yourself. Someone with the browser's debugger can read the records.
 

@@ -2,7 +2,7 @@
 import storage
 import unicode
 import ./rules/invent
-import ./rules/logbook { Entry, Logbook }
+import ./rules/logbook { Entry, Logbook, Look }
 import ./rules/priority { Priority }
 import ./rules/scheme { Scheme }
 
@@ -12,11 +12,11 @@ pub table Refusal   | message: Str {
   not_stored        | "This browser couldn't save that, so nothing has changed. Give it room or permission to store data, and reload."
 }
 
-// The position of the trial that's on show. Another tab may empty the logbook, so that closes it.
-pub var shown: Size? = none
+// The look whose result is on show.
+pub var shown: Look? = none
 
 live stored =
-  storage.slot("logbook", Logbook(1), shows_notice: false, on.outside_change: @shown = none)
+  storage.slot("logbook", Logbook(1), shows_notice: false, on.outside_change: close_if_gone())
 
 pub live is_showing = @shown is not none
 pub live logbook = @stored.value
@@ -28,7 +28,7 @@ pub live default_name = "Scheme {@logbook.entries.size + 1}"
 pub fn save(typed_name: Str, scheme: Scheme, priority: Priority) {
   name = unicode.trim(typed_name)
   entry = Entry { name: if name.is_empty() { @default_name } else { name }, scheme, priority }
-  @shown = change_stored(it => it.save(entry))
+  show(change_stored(it => it.save(entry)))
 }
 
 // The logbook goes with its history, so the new one starts with its seal unbroken. `given_up` is
@@ -39,7 +39,7 @@ pub fn start_next_history(given_up: Logbook) {
     it = Logbook(it.history_number +% 1)
   })
 
-  @shown = none
+  close()
 }
 
 // A slot keeps a change that the browser refused, which would show a look that a reload forgets.
@@ -54,4 +54,10 @@ fn change_stored<R: Owned>(make_change: pure fn(edit Logbook) -> R fails Refusal
   answer
 }
 
-pub fn show(position: Size?) { @shown = position }
+pub fn show(position: Size) { @shown = @logbook.look_at(position) }
+
+pub fn close() { @shown = none }
+
+fn close_if_gone() {
+  if @shown is some(look) and not @logbook.has(look) { close() }
+}

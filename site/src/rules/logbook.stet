@@ -25,11 +25,21 @@ pub fn Logbook.find(self, scheme: Scheme) -> Size? {
   @entries.find_where(entry => entry.scheme == scheme)
 }
 
+// A position alone doesn't name a look, since the next history's logbook uses it again.
+pub data Look { history_number: Int, position: Size, entry: Entry }
+
+pub fn Logbook.look_at(self, position: Size) -> Look? {
+  Look { history_number: @history_number, position, entry: try @entries.get(position) }
+}
+
+pub fn Logbook.has(self, look: Look) -> Bool { @look_at(look.position) == look }
+
 // Returns the scheme's position. Saving one again shows nothing new, so it isn't another look.
 pub fn Logbook.save(edit self, entry: Entry) -> Size {
   spec is_new = (old @entries).all(other => other.scheme != entry.scheme)
   claim @entries == if is_new { old @entries + [entry] } else { old @entries }
   claim @entries[result].scheme == entry.scheme and @history_number == old @history_number
+  claim every look: Look { if (old self).has(look) { @has(look) } }
 
   if @find(entry.scheme) is some(position) { return position }
   @entries.push(entry)

@@ -29,14 +29,14 @@ table reason(verdict: Verdict, priority: Priority) -> Str {
 }
 
 pub view Reveal() {
-  if archive.shown is some(position) and results.trials.get(position) is some(trial) {
+  if archive.shown is some(look) and results.trials.get(look.position) is some(trial) {
     <dialog.Dialog
       class="reveal"
       aria-label="Result on the sealed records"
-      on.close={archive.show(none)}
+      on.close={archive.close()}
     >
       <Summary trial={trial}/>
-      <button class="ghost icon close" aria-label="Close" on.click={archive.show(none)}>
+      <button class="ghost icon close" aria-label="Close" on.click={archive.close()}>
         <Icon name={icons.x}/>
       </button>
       <div class="rates">
@@ -49,8 +49,8 @@ pub view Reveal() {
         <BarLine bar={trial.entry.scheme.bar}/>
       </div>
       <footer>
-        <p class="look">{caution(position)}</p>
-        <button class="primary" on.click={archive.show(none)}>"Back to tuning"</button>
+        <p class="look">{caution(look.position)}</p>
+        <button class="primary" on.click={archive.close()}>"Back to tuning"</button>
       </footer>
     </dialog.Dialog>
   }

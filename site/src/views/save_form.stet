@@ -11,7 +11,7 @@ pub view SaveForm() {
   live looks = archive.logbook.entries.size
 
   fn save() {
-    if @position is not none { return archive.show(@position) }
+    if @position is some(position) { return archive.show(position) }
     archive.save(@name, desk.draft, desk.priority) catch refusal {
       return toasts.show(refusal.message, kind: :error, duration: 10s)
     }
