@@ -1,5 +1,6 @@
 // Saved schemes are the only lasting thing that she makes, so these try the ways of losing them.
-import test_tabs { BrowserTab, css, open_tab }
+import test_tabs { BrowserTab, css, open_tab, wait }
+import ./tuning { all_controls, operate }
 
 with test_tabs
 
@@ -41,6 +42,35 @@ test "whatever another tab does meanwhile, a yes erases only the schemes that it
 
 fn stored_logbook(tab: BrowserTab) -> Text {
   tab.stored(:local, "logbook") else panic("a scheme was saved")
+}
+
+test "a saved scheme outlasts a hold and a reload" {
+  tab = open_tab("/")
+  perform(tab, :save, 50)
+  tab.click("Hold Design")
+  tab.reload()
+  expect listed(tab) == ["At 50"] and tab.is_visible("1 look at the sealed records.")
+}
+
+// This reads storage itself, since an open tab goes on listing schemes that have been overwritten.
+test "no tuning control changes or loses a saved scheme" {
+  set_time_limit(120s)
+  control = all_controls()[each(0..all_controls().size)]
+  tab = open_tab("/")
+  perform(tab, :save, 50)
+  text = stored_logbook(tab)
+
+  // After a suggestion, every control is on offer. The second use lets go of a hold.
+  tab.click("Suggest a scheme")
+  if control == :best_bar { tab.type("Passing bar", "20") }
+  expect stored_logbook(tab) == text
+  expect operate(tab, control) and stored_logbook(tab) == text
+  _ = operate(tab, control)
+  wait(11s)
+  expect stored_logbook(tab) == text
+
+  tab.reload()
+  expect listed(tab) == ["At 50"] and tab.is_visible("1 look at the sealed records.")
 }
 
 test "whatever another tab does, a result stays as it is until its look is gone" {
