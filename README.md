@@ -68,13 +68,15 @@ The page doesn't build if it breaks the limits in package.stet, or a `never uses
 - **The seal holds until a scheme is saved.** Once invent.stet has made the sealed records, only
   history.stet can read them, and only results.stet can learn more of them than their number. Only
   archive.stet can make a logbook, and only the Save form can have a scheme added to one.
+- **No tuning control can reach storage,** except to hand session.stet the draft or the priority.
+  Only that file and archive.stet can use it.
 - **No suggestion, best bar or hint can read a sealed result.** Only the result's dialog and the table
   of saved schemes can. Neither can read or move the sliders, apart from drawing a Load button.
 
 The limits say who may call what, and don't follow a value. They wouldn't stop a change that has one
 of those two views hand a result on through a new var or parameter, or offer advice of its own, or
-that has desk.stet write over the stored logbook. So read with care any change to those views, to
-results.stet, archive.stet, desk.stet or invent.stet, or to package.stet.
+that has session.stet write over the stored logbook. So read with care any change to those views, to
+results.stet, archive.stet, session.stet or invent.stet, or to package.stet.
 
 ### Checked as it runs
 
@@ -86,7 +88,8 @@ Saved weights that don't add up to 100 are refused when they're loaded.
   records, scheme and priority, and passing the stored logbook in results.stet.
   The page tests read the figures and drawings back, and compare them with arithmetic of their own.
   They also check that tuning reveals nothing, that no advice changes after a look, and that a save
-  that the browser refuses reveals nothing.
+  that the browser refuses reveals nothing. One tries each tuning control, and checks that the stored
+  logbook is just as it was.
 - The hints under the sliders, how a tie between suggestions is broken, how the other weights share
   what's left, and how high a dot is stacked.
 - The made-up records, and that none is both open and sealed.
@@ -121,8 +124,8 @@ Saved weights that don't add up to 100 are refused when they're loaded.
 ## The code
 
 site/src/rules/ has no state or views. archive.stet holds the history and the saved schemes,
-results.stet how those did on the sealed records, and desk.stet the scheme that's being tuned.
-views/ draws them.
+results.stet how those did on the sealed records, desk.stet the scheme that's being tuned, and
+session.stet what a tab keeps of that over a reload. views/ draws them.
 
 The tables are Stet's extra/data_table, and the dialogs, toasts, tooltips, icons and look are Stet's
 too. The charts are SVG, since this kit has no part for them. widgets/range_slider was left because

@@ -14,7 +14,7 @@ limits site
   // The only logbook is the stored one, which Save adds to and New history empties. Reading JSON
   // could forge another.
   only site/src/archive may use site/src/rules/logbook.stet except site/src/rules/logbook.Logbook.find
-  only site/src/archive, site/src/desk may use Storage, storage.slot, json.decode, json.try_decode
+  only site/src/archive, site/src/session may use Storage, storage.slot, json.decode, json.try_decode
   only site/src/views/save_form may use site/src/archive.save
   only site/src/views/masthead may use site/src/archive.start_next_history
 
@@ -24,6 +24,7 @@ limits site
   only site/src/views/reveal may use site/src/archive.shown
 
   // Neither of those two can read or move the sliders. Never put a view on both lists.
+  only site/src/desk may use site/src/session.stet
   only site/src/views/advice, site/src/views/candidate_table, site/src/views/controls, site/src/views/curve, site/src/views/masthead, site/src/views/plot, site/src/views/save_form, site/src/views/set_table may use site/src/desk.stet
 
 ui site/

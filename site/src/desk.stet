@@ -1,5 +1,4 @@
 // The scheme that's being tuned. It only ever meets the open records.
-import storage
 import ./archive
 import ./rules/logbook { Entry }
 import ./rules/priority { Priority }
@@ -8,22 +7,17 @@ import ./rules/record { Part, Score }
 import ./rules/scheme { Percent, Scheme, Weights, today }
 import ./rules/sliders { Setting, Sliders }
 import ./rules/tally
+import ./session
 
 // Two weights have to stay free, since neither could move without the other.
 const max_held = 2
 
-// Each tab has its own, so two schemes can be tuned side by side.
-live stored_draft = storage.slot("draft", today, area: :session, shows_notice: false)
-
-live stored_priority =
-  storage.slot("priority", Priority.balanced, area: :session, shows_notice: false)
-
-var sliders = Sliders(@stored_draft.value)
+var sliders = Sliders(session.draft)
 
 pub live draft = @sliders.now.scheme
 pub live held = @sliders.now.held
 pub live undoes_to = @sliders.undoes_to
-pub live priority = @stored_priority.value
+pub live priority = session.priority
 
 // The slider that moved last, and the weights from before it did. Each move starts from those, so
 // sliding to 100 and back doesn't wipe out the proportions of the others.
@@ -36,7 +30,7 @@ pub live can_hold_more = @held.size < max_held
 
 pub fn set_bar(bar: Score) { slide_to(Scheme { ..@draft, bar }) }
 
-pub fn set_priority(chosen: Priority) { @stored_priority.set(chosen) }
+pub fn set_priority(chosen: Priority) { session.set_priority(chosen) }
 
 pub fn set_weight(part: Part, wanted: Percent) {
   start = if @grip is some((gripped, weights)) and gripped == part {
@@ -51,7 +45,7 @@ pub fn set_weight(part: Part, wanted: Percent) {
 
 fn slide_to(scheme: Scheme) {
   @sliders.adjust(Setting { scheme, held: @held })
-  @stored_draft.set(@draft)
+  session.set_draft(@draft)
 }
 
 pub fn toggle_hold(part: Part) {
@@ -87,5 +81,5 @@ pub fn undo() {
 // The whole scheme has been replaced, so the next slide starts from it, and so does a reload.
 fn settle() {
   @grip = none
-  @stored_draft.set(@draft)
+  session.set_draft(@draft)
 }

@@ -39,7 +39,9 @@ pub fn Logbook.save(edit self, entry: Entry) -> Size {
   spec is_new = (old @entries).all(other => other.scheme != entry.scheme)
   claim @entries == if is_new { old @entries + [entry] } else { old @entries }
   claim @entries[result].scheme == entry.scheme and @history_number == old @history_number
-  claim every look: Look { if (old self).has(look) { @has(look) } }
+  claim every look: Look {
+    if (old self).has(look) { @has(look) }
+  }
 
   if @find(entry.scheme) is some(position) { return position }
   @entries.push(entry)
