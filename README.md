@@ -9,19 +9,6 @@ pages are experimental, and it has only been tried in Chromium.
     stet test --thorough --scripts  # runs the tests, some of them in Chromium
     stet release                    # writes the site to site/dist
 
-## Questions for the owner
-
-- **Should a browser that can't save still show a sealed result?** It doesn't, since the brief keeps
-  the seal until a scheme is saved, and a reload would forget the look. So there she can only tune.
-- **Should the first history be random?** If the logbook is cleared or damaged, or she opens another
-  browser, she gets history 1 again, and her next look is called blind though she may have seen those
-  sealed records. A random start would cure that, but two people would no longer see the same records.
-- **Should a scheme that isn't saved be easier to get back?** Only a suggestion has an Undo. It goes
-  back to the sliders from before the suggestion, dropping any tuning since, and doesn't restore
-  holds. *Load*, *Back to today's* and *New history* replace the sliders with no Undo.
-- **Should one scheme be judged under a second priority?** It keeps the one that it was first saved
-  with, so that she can't pick the priority after seeing the result. *Load* doesn't switch to it.
-
 ## How to use it
 
 1. **Tune.** Slide the weights, and slide or drag the bar. Each of the 600 open records is a dot. The
@@ -49,7 +36,7 @@ These hold for all records and schemes. The files are in site/src/rules/ unless 
 | A question set's row has the passes and both mistakes of just those who took it. The sets' mistakes add up to the whole's. | question_sets.stet, ../views/set_table.stet |
 | Sealed records never influence a suggestion: two histories with the same open records get the same one. | history.stet |
 | *Suggest a scheme* hands the sliders nothing but such a suggestion, and it's undone only when Undo is pressed. That they then show it is only tested. | ../app.stet, sliders.stet, ../views/advice.stet |
-| Undo puts back the weights, the bar and the holds from just before the latest suggestion. After any change to those, or a load, it has nothing to put back until the next suggestion. That its button then goes is only tested. | sliders.stet |
+| Undo puts back the weights, the bar and the holds from just before the latest suggestion. After any change to those, or a load, it has nothing to put back until the next suggestion. That each control goes by this rule, and that the button then goes, is only tested. | sliders.stet |
 | No scheme with weights in steps of 5% has mistakes that cost less than the suggestion's, on the open records. No bar costs less than the "best bar" for its weights. | history.stet, suggest.stet |
 | A mistake that's called twice as bad costs twice as much. | priority.stet |
 | A verdict is better or worse exactly when the cost of the mistakes falls or rises from today's by at least two standard deviations, which takes at least four changed decisions. It's "the same" exactly when no known candidate's decision changes, and otherwise too close. | comparison.stet |
@@ -102,7 +89,11 @@ Saved weights that don't add up to 100 are refused when they're loaded.
   *look*, and the page says that only the first was blind. No control deletes a look, except with its
   whole history, and saving the same scheme again just reopens its result.
 - Closing the result of a save puts the focus on *Saved. See how it did*.
+- A scheme keeps the priority that it was first saved with, so she can't pick one after seeing the
+  result. *Load* doesn't switch to it.
 - A browser that can't save says so, and neither shows a sealed result nor starts a new history.
+- The first history is fixed, so that two people see the same records. A look is therefore blind only
+  as far as this browser remembers: cleared or damaged storage, or another browser, starts there again.
 - If the stored logbook is damaged, the page says so until the next save, and goes back to the first
   history.
 - A verdict is McNemar's test at two standard deviations, with mistakes weighed as they were when
@@ -115,6 +106,7 @@ Saved weights that don't add up to 100 are refused when they're loaded.
   goes back to today's or starts a new history. A later suggestion that moves the sliders replaces it.
   Saving, choosing which mistake is worse, or being told that it's the suggested scheme already
   doesn't withdraw it. Nor does a press that moves nothing, or a finger that scrolls over the plot.
+- *Load*, *Back to today's* and *New history* have no Undo.
 - The history and its saved schemes are kept in the browser and shared by its tabs, so a new history
   in one tab changes the records in all. Each tab has its own sliders.
   An open result stays as it is, whatever another tab saves, and closes only when its look is gone.
