@@ -10,6 +10,7 @@
 
 .saved-name b { overflow-wrap: anywhere }
 :is(.saved-name, .saved-verdict) small { display: block; color: var(--muted-foreground); font-size: 0.78rem; font-weight: 400 }
+.saved-verdict small { white-space: normal }
 
 #candidates :is(th, td) { padding-inline: 0.3rem; font-size: 0.81rem }
 @media (width >= 44rem) {
