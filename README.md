@@ -14,11 +14,32 @@ pages are experimental, and it has only been tried in Chromium.
 1. **Tune.** Slide the weights, and slide or drag the bar. Each of the 600 open records is a dot. The
    page shows the good candidates turned away and the weak ones passed at every bar, and the pass
    rate of each question set. A padlock holds a weight while the others move.
-2. **Or ask.** Say which mistake is worse, and *Suggest a scheme* finds the best fit to the open
-   records.
-3. **Save and reveal.** Your scheme and today's both meet 400 sealed records, and the page says
-   whether yours is better, worse or too close to call.
-4. **Go again.** *New history* makes up other records, whose clients reward different things.
+2. **Allow for the sets.** The page names the parts that a set makes hard or easy. Type an allowance
+   for any set and part, or press *Even out the sets*.
+3. **Or ask.** Say which mistake is worse, and *Suggest a scheme* finds the best fit to the open
+   records, under the allowances that you have.
+4. **Save and reveal.** Your scheme and today's both meet 400 sealed records, and the page says
+   whether yours is better, worse or too close to call, and what each set's pass rate is there.
+5. **Go again.** *New history* makes up other records, whose clients reward different things.
+
+## Allowances
+
+- A scheme has an allowance for each question set and part, in whole points from -20 to 20. It's added
+  to that part's mark for everyone who took that set, and the sum is kept within 0 to 100 before it's
+  weighted. Today's scheme has none. The marks never change, and the hints go by them.
+- An entry takes effect at Enter, or on leaving its field. A blank is 0. Anything else that isn't a
+  whole number in range is refused with a reason, and the old allowance comes back.
+- A set's mean is over all its open records, before allowances, to the nearest point (halves up).
+- *Even out the sets* replaces all twenty. In each part, a set whose mean is 6 or more points from the
+  middle one of the five gets the middle less its own mean, kept within the range. The others get 0,
+  and all do if a set has no open records. Neither it nor *Clear allowances* moves the weights, the
+  bar or the holds.
+- *Suggest a scheme* and *Best bar* leave the allowances alone, so a suggestion is the best only among
+  schemes that have them. Changing an allowance withdraws Undo.
+- *Load* brings back a scheme's allowances, and *Back to today's* and *New history* clear them. A tab
+  keeps its own over a reload.
+- Schemes that differ only in an allowance are different looks. One that was saved before there were
+  allowances has none.
 
 ## The rules it keeps
 
