@@ -1,7 +1,29 @@
 // The page tests' own arithmetic on the records. It shares no code with the rules that it checks.
-import ./rules/record { Outcome, Record }
+import ./rules/allowances { Allowances }
+import ./rules/record { Outcome, Record, Scores }
 
 pub const todays_weights = [50, 10, 15, 25]
+
+// A row for each set and a column for each part, in the page's order.
+pub fn grid(given: Allowances) -> List<List<Int>> {
+  [given.chat_server, given.log_parser, given.rate_limiter, given.ride_matcher, given.seat_booking]
+    .map(row => [Int(row.coding), row.debugging, row.design, row.communication].list())
+}
+
+// Copies of the records, with the marks that are weighted under these allowances.
+pub fn allowed(records: [Record], given: Allowances) -> List<Record> {
+  rows = grid(given)
+  records.map(record => {
+    (marks, row) = (record.scores, rows[Int(record.question_set)])
+    scores = Scores {
+      coding: max(0, min(100, marks.coding + row[0])),
+      debugging: max(0, min(100, marks.debugging + row[1])),
+      design: max(0, min(100, marks.design + row[2])),
+      communication: max(0, min(100, marks.communication + row[3])),
+    }
+    Record { ..record, scores }
+  })
+}
 
 pub fn hundredths(record: Record, weights: [Int]) -> Int {
   marks = [

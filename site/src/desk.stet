@@ -15,6 +15,7 @@ const max_held = 2
 var sliders = Sliders(session.draft)
 
 pub live draft = @sliders.now.scheme
+pub live allowances = @draft.allowances
 pub live held = @sliders.now.held
 pub live undoes_to = @sliders.undoes_to
 pub live priority = session.priority

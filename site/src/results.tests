@@ -49,6 +49,11 @@ test "a save stores the scheme that it reveals, and doesn't break the seal for t
   tune(tab)
   expect tab.texts(css("#logbook")) == listed and tab.count(css(".reveal")) == 0
   expect tab.texts(css(".slider.bar")) == [beside_the_bar()]
+  zeros = ["chat_server", "log_parser", "rate_limiter", "ride_matcher", "seat_booking"].map(
+    set => `"` + set + `":{"coding":0,"debugging":0,"design":0,"communication":0}`
+  )
   expect tab.stored(:local, "logbook")
-    == `{"history_number":1,"entries":[{"name":"Scheme 1","scheme":{"weights":{"coding":50,"debugging":10,"design":15,"communication":25},"bar":70},"priority":"stop_weak"}]}`
+    == `{"history_number":1,"entries":[{"name":"Scheme 1","scheme":{"weights":{"coding":50,"debugging":10,"design":15,"communication":25},"bar":70,"allowances":{`
+      + zeros.join(",")
+      + `}},"priority":"stop_weak"}]}`
 }

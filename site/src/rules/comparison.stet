@@ -69,7 +69,7 @@ spec fn cost(counted: Tally, priority: Priority) -> Int {
 }
 
 spec fn is_wrong(scheme: Scheme, record: Record) -> Bool {
-  record.outcome == if scheme.passes(record.scores) { Outcome.weak } else { Outcome.good }
+  record.outcome == if scheme.passes(record) { Outcome.weak } else { Outcome.good }
 }
 
 // How much less one candidate's decision costs than it does today.

@@ -1,5 +1,6 @@
 // The service's records, in an open part and a sealed one. `sealed` is private, so this file has
 // all the code that can read it.
+import ./allowances { Allowances }
 import ./comparison { Comparison }
 import ./dots { Dot }
 import ./logbook { Entry, Logbook }
@@ -24,28 +25,32 @@ pub fn History.sealed_count(self) -> Size {
   @sealed.size
 }
 
-pub fn History.suggestion(self, priority: Priority) -> Scheme {
-  // No scheme whose weights are in steps does better on the open records.
+pub fn History.suggestion(self, allowances: Allowances, priority: Priority) -> Scheme {
+  claim result.allowances == allowances
+
+  // No scheme with these allowances, whose weights are in steps, does better on the open records.
   claim every other: Scheme {
-    if suggest.is_in_steps(other.weights) {
+    if other.allowances == allowances and suggest.is_in_steps(other.weights) {
       suggest.cost_of(result, @open, priority) <= suggest.cost_of(other, @open, priority)
     }
   }
 
-  // So she's never told to take a scheme that does worse there than today's.
-  claim suggest.cost_of(result, @open, priority) <= suggest.cost_of(today, @open, priority)
+  // So she's never told to take a scheme that does worse there than today's would with them.
+  claim suggest.cost_of(result, @open, priority)
+    <= suggest.cost_of(Scheme { ..today, allowances }, @open, priority)
 
-  suggest.best_scheme(@open, priority)
+  suggest.best_scheme(@open, allowances, priority)
 }
 
 // Swap the sealed records for any others at all, and the suggestion is the same.
 pub proof fn sealed_records_never_influence_a_suggestion(
   a: History,
   b: History,
+  allowances: Allowances,
   priority: Priority,
 ) {
   require identical(a.open, b.open)
-  claim a.suggestion(priority) == b.suggestion(priority)
+  claim a.suggestion(allowances, priority) == b.suggestion(allowances, priority)
 }
 
 // How a saved scheme did on the records that it was tuned to, and on those that it wasn't.
@@ -65,14 +70,19 @@ pub fn History.trials(self, logbook: Logbook) -> List<Trial> {
   claim every index, entry in logbook.entries {
     result[index].open == comparison.compare(@open, entry.scheme, entry.priority)
       and result[index].sealed == comparison.compare(@sealed, entry.scheme, entry.priority)
-      and dots.are_for(result[index].sealed_dots, @sealed, entry.scheme.weights)
+      and dots.are_for(
+        result[index].sealed_dots,
+        @sealed,
+        entry.scheme.weights,
+        entry.scheme.allowances,
+      )
   }
 
   logbook.entries.map(entry => Trial {
     entry,
     open: comparison.compare(@open, entry.scheme, entry.priority),
     sealed: comparison.compare(@sealed, entry.scheme, entry.priority),
-    sealed_dots: dots.stack(@sealed, entry.scheme.weights),
+    sealed_dots: dots.stack(@sealed, entry.scheme.weights, entry.scheme.allowances),
   })
 }
 

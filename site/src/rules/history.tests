@@ -1,3 +1,4 @@
+import ./allowances { no_allowances }
 import ./samples { even, flat }
 
 const at_fifty = Entry {
@@ -46,7 +47,7 @@ test "saving a scheme again, under any name, isn't another look" {
 
 test "a crowd of sealed records that disagree doesn't move the suggestion" {
   history = History([flat(30, :good), flat(29, :weak)], List.filled(50, flat(70, :weak)))
-  expect history.suggestion(:balanced).bar == 30
+  expect history.suggestion(no_allowances, :balanced).bar == 30
 }
 
 // The page tests work out the sealed figures for themselves. The page can't call this.

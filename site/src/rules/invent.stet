@@ -77,9 +77,10 @@ fn interview(edit rng: Rng, id: Int, name: Str, rewarded: Weights) -> Record {
   }
 
   // The service mostly hears about those it passed. The rest reach a client some other way.
-  is_heard_of = rng.chance(if today.passes(scores) { 0.75 } else { 0.55 })
+  record = Record { id, name, question_set, scores, outcome: :unknown }
+  is_heard_of = rng.chance(if today.passes(record) { 0.75 } else { 0.55 })
   outcome: Outcome = if not is_heard_of { :unknown } else if strength > 0.0 { :good } else { :weak }
-  Record { id, name, question_set, scores, outcome }
+  Record { ..record, outcome }
 }
 
 // An interviewer sees a skill only roughly.

@@ -5,12 +5,11 @@ import ./tally { Tally }
 
 pub fn count(records: [Record], scheme: Scheme, set: QuestionSet) -> Tally {
   claim result.total() == records.count(r => r.question_set == set)
-  claim result.passed() == records.count(r => r.question_set == set and scheme.passes(r.scores))
-  claim result.good_turned_away == records.count(
-    r => r.question_set == set and r.outcome == :good and not scheme.passes(r.scores)
-  )
+  claim result.passed() == records.count(r => r.question_set == set and scheme.passes(r))
+  claim result.good_turned_away
+    == records.count(r => r.question_set == set and r.outcome == :good and not scheme.passes(r))
   claim result.weak_passed
-    == records.count(r => r.question_set == set and r.outcome == :weak and scheme.passes(r.scores))
+    == records.count(r => r.question_set == set and r.outcome == :weak and scheme.passes(r))
 
   tally.count(records.filter(record => record.question_set == set), scheme)
 }

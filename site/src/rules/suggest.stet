@@ -1,4 +1,6 @@
 // Finds the scheme whose mistakes cost least on the records that it's given, by trying them all.
+// The allowances are given, and only the weights and the bar are chosen.
+import ./allowances { Allowances }
 import ./mistakes { Mistakes }
 import ./priority { Priority }
 import ./record { Part, Record, Score }
@@ -19,42 +21,60 @@ pub spec fn is_in_steps(weights: Weights) -> Bool {
   weights.coding % 5 == 0 and weights.debugging % 5 == 0 and weights.design % 5 == 0
 }
 
-pub fn best_scheme(records: [Record], priority: Priority) -> Scheme {
+pub fn best_scheme(records: [Record], allowances: Allowances, priority: Priority) -> Scheme {
+  claim result.allowances == allowances
   claim every weights: Weights, bar: Score {
     if is_in_steps(weights) {
-      cost_of(result, records, priority) <= cost_of(Scheme { weights, bar }, records, priority)
+      cost_of(result, records, priority)
+        <= cost_of(Scheme { weights, bar, allowances }, records, priority)
     }
   }
 
-  var best = best_bar(records, today.weights, priority)
+  var best = best_bar(records, today.weights, allowances, priority)
   choices = weights_in_steps()
   for index, weights in choices {
     invariant best.cost == cost_of(best.scheme, records, priority)
+    invariant best.scheme.allowances == allowances
     invariant every tried in choices[..index], bar: Score {
-      best.cost <= cost_of(Scheme { weights: tried, bar }, records, priority)
+      best.cost <= cost_of(Scheme { weights: tried, bar, allowances }, records, priority)
     }
 
-    option = best_bar(records, weights, priority)
+    option = best_bar(records, weights, allowances, priority)
     if option.beats(best) { best = option }
   }
 
   best.scheme
 }
 
-pub fn best_bar(records: [Record], weights: Weights, priority: Priority) -> Option {
+pub fn best_bar(
+  records: [Record],
+  weights: Weights,
+  allowances: Allowances,
+  priority: Priority,
+) -> Option {
   claim result.scheme.weights == weights
+    and result.scheme.allowances == allowances
     and result.cost == cost_of(result.scheme, records, priority)
   claim every bar: Score {
-    result.cost <= cost_of(Scheme { weights, bar }, records, priority)
+    result.cost <= cost_of(Scheme { weights, bar, allowances }, records, priority)
   }
 
-  curve = mistakes.at_each_bar(records, weights)
-  var best = Option { scheme: Scheme { weights, bar: 0 }, cost: cost(curve[0], priority) }
+  curve = mistakes.at_each_bar(records, weights, allowances)
+  var best = Option {
+    scheme: Scheme { weights, bar: 0, allowances },
+    cost: cost(curve[0], priority),
+  }
+
   for bar in 1..=100 {
     invariant best.scheme.weights == weights and best.cost == cost(curve[best.scheme.bar], priority)
+    invariant best.scheme.allowances == allowances
     invariant every lower in 0..bar { best.cost <= cost(curve[lower], priority) }
 
-    option = Option { scheme: Scheme { weights, bar }, cost: cost(curve[bar], priority) }
+    option = Option {
+      scheme: Scheme { weights, bar, allowances },
+      cost: cost(curve[bar], priority),
+    }
+
     if option.beats(best) { best = option }
   }
 

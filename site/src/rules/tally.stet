@@ -21,7 +21,7 @@ pub table decision_for(outcome: Outcome, is_passed: Bool) -> Decision {
 }
 
 pub fn decide(scheme: Scheme, record: Record) -> Decision {
-  decision_for(record.outcome, scheme.passes(record.scores))
+  decision_for(record.outcome, scheme.passes(record))
 }
 
 pub data Tally {
@@ -54,11 +54,11 @@ pub fn Tally.passed(self) -> Int { @good_passed + @weak_passed + @unknown_passed
 pub fn Tally.total(self) -> Int { @known() + @unknown() }
 
 spec fn passed(records: [Record], scheme: Scheme, outcome: Outcome) -> Int {
-  records.count(r => r.outcome == outcome and scheme.passes(r.scores))
+  records.count(r => r.outcome == outcome and scheme.passes(r))
 }
 
 spec fn turned_away(records: [Record], scheme: Scheme, outcome: Outcome) -> Int {
-  records.count(r => r.outcome == outcome and not scheme.passes(r.scores))
+  records.count(r => r.outcome == outcome and not scheme.passes(r))
 }
 
 pub fn count(records: [Record], scheme: Scheme) -> Tally {
@@ -71,15 +71,13 @@ pub fn count(records: [Record], scheme: Scheme) -> Tally {
 
   // Only a record with a known outcome is right or wrong.
   claim result.right() + result.wrong() == records.count(r => r.outcome != :unknown)
-  claim result.right() == records.count(
-    r => r.outcome == if scheme.passes(r.scores) { Outcome.good } else { Outcome.weak }
-  )
+  claim result.right()
+    == records.count(r => r.outcome == if scheme.passes(r) { Outcome.good } else { Outcome.weak })
 
   // The two mistakes are what their names say.
-  claim result.good_turned_away
-    == records.count(r => r.outcome == :good and not scheme.passes(r.scores))
-  claim result.weak_passed == records.count(r => r.outcome == :weak and scheme.passes(r.scores))
-  claim result.passed() == records.count(r => scheme.passes(r.scores))
+  claim result.good_turned_away == records.count(r => r.outcome == :good and not scheme.passes(r))
+  claim result.weak_passed == records.count(r => r.outcome == :weak and scheme.passes(r))
+  claim result.passed() == records.count(r => scheme.passes(r))
 
   // So are the other four counts.
   claim result.good_passed == passed(records, scheme, :good)

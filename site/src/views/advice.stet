@@ -24,7 +24,7 @@ pub view Advice() {
 }
 
 fn apply_suggestion() {
-  suggested = archive.history.suggestion(desk.priority)
+  suggested = archive.history.suggestion(desk.allowances, desk.priority)
   if suggested == desk.draft { return toasts.show("That's the suggested scheme already.") }
   desk.take_suggestion(suggested)
 }
@@ -43,7 +43,8 @@ task offer_undo {
 
 pub view BestBar() {
   live weights = desk.draft.weights
-  live best = suggest.best_bar(archive.history.open, @weights, desk.priority).scheme.bar
+  live best =
+    suggest.best_bar(archive.history.open, @weights, desk.allowances, desk.priority).scheme.bar
 
   <button
     id="best-bar"

@@ -39,9 +39,9 @@ fn row_for(record: Record, draft: Scheme) -> Row {
     name: record.name,
     question_set: record.question_set,
     scores: record.scores,
-    weighted: Points.units(draft.weights.hundredths(record.scores)),
+    weighted: Points.units(draft.weights.hundredths(draft.allowances.added_to(record))),
     decision: tally.decide(draft, record),
-    change: change_for(today.passes(record.scores), draft.passes(record.scores)),
+    change: change_for(today.passes(record), draft.passes(record)),
   }
 }
 

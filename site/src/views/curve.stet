@@ -10,9 +10,10 @@ const count_between_rules = 50
 
 pub view Curve() {
   live weights = desk.draft.weights
-  live curve = mistakes.at_each_bar(archive.history.open, @weights)
+  live curve = mistakes.at_each_bar(archive.history.open, @weights, desk.allowances)
   live totals = @curve.map(both)
-  live totals_today = mistakes.at_each_bar(archive.history.open, today.weights).map(both)
+  live totals_today =
+    mistakes.at_each_bar(archive.history.open, today.weights, today.allowances).map(both)
   live top = top_rule(@totals + @totals_today)
 
   bar = desk.draft.bar

@@ -11,7 +11,7 @@ import ./words
 
 pub view Plot() {
   live weights = desk.draft.weights
-  live stacked = dots.stack(archive.history.open, @weights)
+  live stacked = dots.stack(archive.history.open, @weights, desk.allowances)
   live tips = Map.of(archive.history.open, record => (record.id, words.introduce(record)))
 
   <section class="panel" aria-label="Decisions on the open records">

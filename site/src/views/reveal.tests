@@ -252,7 +252,8 @@ test "whatever is saved, the figures beside its verdict bear it out" (
   }
 
   sealed = peek_at_sealed(invent.history(1))
-  yours = by_hand.six_counts(sealed, weights_shown(tab), draft.bar)
+  yours =
+    by_hand.six_counts(by_hand.allowed(sealed, draft.allowances), weights_shown(tab), draft.bar)
   todays = by_hand.six_counts(sealed, todays_weights, 58)
   cost = per_good * yours[0] + per_weak * yours[3]
   cost_today = per_good * todays[0] + per_weak * todays[3]

@@ -25,8 +25,8 @@ Row is fields.Fields
 fn row_for(set: QuestionSet, records: [Record], draft: Scheme) -> Row {
   spec took_it = records.filter(record => record.question_set == set)
   claim result.name == set.label and result.taken == took_it.size
-  claim result.passed == took_it.count(r => draft.passes(r.scores))
-  claim result.passed_today == took_it.count(r => today.passes(r.scores))
+  claim result.passed == took_it.count(r => draft.passes(r))
+  claim result.passed_today == took_it.count(r => today.passes(r))
   claim result.good_turned_away == mistakes.made_by(draft, took_it).good_turned_away
   claim result.weak_passed == mistakes.made_by(draft, took_it).weak_passed
 
