@@ -7,6 +7,7 @@ import ./rules/history { History }
 import ./rules/logbook { Logbook }
 import ./rules/sliders { Sliders }
 import ./views/advice { Advice }
+import ./views/allowance_grid { AllowanceGrid }
 import ./views/candidate_table { CandidateTable }
 import ./views/controls { Controls }
 import ./views/logbook_table { LogbookTable }
@@ -42,6 +43,7 @@ view Page() {
       </aside>
       <div class="details">
         <SetTable/>
+        <AllowanceGrid/>
         <LogbookTable/>
         <CandidateTable/>
         <Notes/>

@@ -1,9 +1,10 @@
 // The scheme that's being tuned. It only ever meets the open records.
 import ./archive
+import ./rules/allowances { Allowance, no_allowances }
 import ./rules/logbook { Entry }
 import ./rules/priority { Priority }
 import ./rules/rebalance
-import ./rules/record { Part, Score }
+import ./rules/record { Part, QuestionSet, Score }
 import ./rules/scheme { Percent, Scheme, Weights, today }
 import ./rules/sliders { Setting, Sliders }
 import ./rules/tally
@@ -43,6 +44,12 @@ pub fn set_weight(part: Part, wanted: Percent) {
   @grip = (part, start)
   slide_to(Scheme { ..@draft, weights: rebalance.move(start, part, wanted, @held) })
 }
+
+pub fn set_allowance(set: QuestionSet, part: Part, points: Allowance) {
+  slide_to(Scheme { ..@draft, allowances: @allowances.replacing(set, part, points) })
+}
+
+pub fn clear_allowances() { slide_to(Scheme { ..@draft, allowances: no_allowances }) }
 
 fn slide_to(scheme: Scheme) {
   @sliders.adjust(Setting { scheme, held: @held })

@@ -1,10 +1,13 @@
 // Reads the page back, for the tests of several views.
 import test_tabs { BrowserTab, css }
 import ./by_hand
+import ./rules/allowances { Allowance, Allowances, no_allowances }
 import ./rules/invent
+import ./rules/record { Part, QuestionSet }
+import ./tuning { field_for }
 
-pub fn expect_plot(tab: BrowserTab, weights: [Int], bar: Int) {
-  expected = by_hand.six_counts(invent.history(1).open, weights, bar)
+pub fn expect_plot(tab: BrowserTab, weights: [Int], bar: Int, given: Allowances = no_allowances) {
+  expected = by_hand.six_counts(by_hand.allowed(invent.history(1).open, given), weights, bar)
   expect tab.texts(css("#plot .count b")) == expected.map(count => "{count}")
   expect [
     tab.count(css("#plot .lane-good .dot.good_turned_away")),
@@ -22,6 +25,18 @@ pub fn weights_shown(tab: BrowserTab) -> List<Int> {
     ["Coding", "Debugging", "Design", "Communication"].map(label => tab.value("{label} weight"))
   expect tab.texts(css(".weight .value")) == sliders.map(value => "{value}%")
   sliders.filter_map(value => value.to_int())
+}
+
+pub fn allowances_shown(tab: BrowserTab) -> Allowances {
+  var shown = no_allowances
+  for set in QuestionSet.all {
+    for part in Part.all {
+      points = tab.value(field_for(set, part)).to_int() else panic("an allowance is a number")
+      shown = shown.replacing(set, part, points)
+    }
+  }
+
+  shown
 }
 
 // The number in an element's only style, such as the width of a bar.

@@ -1,7 +1,7 @@
 // Every control that she tunes with, for the tests that try them all. Add any new one here.
 import test_tabs { BrowserTab, css }
 import ./rules/priority { Priority }
-import ./rules/record { Part, Score }
+import ./rules/record { Part, QuestionSet, Score }
 import ./rules/scheme { Percent }
 
 pub type Control =
@@ -15,11 +15,15 @@ pub type Control =
   | priority(Priority)
   | back_to_todays
   | load
+  | allowance(Text)
+  | clear_allowances
 
-// A bar of 55 is where the first suggestion puts it, so that one may change nothing.
+// A bar of 55 is where the first suggestion puts it, so that one may change nothing. So may an
+// allowance of 0, and one of x is refused.
 pub fn all_controls() -> List<Control> {
   others: List<Control> = [
     :suggest, :undo, :bar(55), :bar(60), :best_bar, :plot, :back_to_todays, :load,
+    :allowance("7"), :allowance("0"), :allowance("x"), :clear_allowances,
   ]
   others
     + Part.all.map(part => Control.weight(part, 30))
@@ -40,6 +44,8 @@ pub fn operate(tab: BrowserTab, control: Control) -> Bool {
     :priority(chosen) => ("Which mistake is worse?", chosen.label)
     :back_to_todays => ("Back to today's", none)
     :load => ("Load look 1", none)
+    :allowance(text) => (field_for(:ride_matcher, :coding), text)
+    :clear_allowances => ("Clear allowances", none)
   }
 
   if not tab.is_visible(target) or tab.is_disabled(target) { return false }
@@ -51,5 +57,15 @@ pub fn operate(tab: BrowserTab, control: Control) -> Bool {
     none => tab.press_in(target, "enter")
   }
 
+  if control is :allowance(_) { tab.press("enter") }
   true
+}
+
+pub fn field_for(set: QuestionSet, part: Part) -> Text {
+  "Allowance for {set.label}'s {part.label.lower_ascii()}"
+}
+
+pub fn allow(tab: BrowserTab, set: QuestionSet, part: Part, typed: Str) {
+  tab.type(field_for(set, part), typed)
+  tab.press("enter")
 }

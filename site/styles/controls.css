@@ -24,3 +24,5 @@
 }
 
 .controls .panel { gap: 0.5rem; padding: 0.7rem 1.1rem }
+.controls .panel:first-child { gap: 0.3rem }
+.allowance-count { font-size: 0.87rem; font-weight: 600; line-height: 1.2 }

@@ -22,4 +22,9 @@
   .lane .count b { font-size: 1.15rem }
   .plot .curve { height: 7rem }
   .rates .rate { grid-template-columns: 2.6rem 1fr 9rem; font-size: 0.8rem }
+  /* The allowances stay a grid, so that the sets can be compared down a column. */
+  :root #allowances :is(th, td) { min-width: 0; padding: 0.25rem 0.1rem; font-size: 0.8rem; text-align: center }
+  :root #allowances th { font-size: 0.68rem; white-space: normal }
+  :root #allowances :is(th, td):first-child { text-align: start }
+  :root .allowance input { width: 3rem; padding-inline: 0.4rem; font-size: 16px }
 }

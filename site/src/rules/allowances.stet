@@ -1,5 +1,6 @@
 // The points that a scheme adds to each part's mark, to allow for a hard or an easy question set.
 import json { Json }
+import unicode
 import ./record { Part, QuestionSet, Record, Score, Scores }
 
 pub const max_allowance = 20
@@ -95,3 +96,19 @@ pub fn Allowances.added_to(self, record: Record) -> Scores {
 }
 
 fn add(mark: Score, points: Allowance) -> Score { (Int(mark) + points).clamp(0, 100) }
+
+pub data InUse { set: QuestionSet, part: Part, points: Allowance }
+
+// Those that aren't 0, set by set.
+pub fn Allowances.in_use(self) -> List<InUse> {
+  QuestionSet.all
+    .flat_map(set => Part.all.map(part => InUse { set, part, points: @of(set, part) }))
+    .filter(one => one.points != 0)
+}
+
+// Reads what she typed, which may have been pasted with a printer's minus sign.
+pub fn read(typed: Str) -> Allowance? {
+  text = unicode.trim(typed).replace("−", "-")
+  if text.is_empty() { return 0 }
+  Allowance.of(try text.to_int())
+}

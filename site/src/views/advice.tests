@@ -1,6 +1,7 @@
 import test_tabs { BrowserTab, css, open_tab, wait }
 import ../by_hand
-import ../reading { expect_plot, weights_shown }
+import ../reading { allowances_shown, expect_plot, weights_shown }
+import ../rules/allowances { Allowances }
 import ../rules/invent
 import ../tuning { Control, all_controls, operate }
 
@@ -104,13 +105,14 @@ test "Undo times out ten seconds after its own suggestion" {
   expect tab.is_visible("Undo")
 }
 
-data Shown { weights: List<Int>, bar: Text, held: List<Text> }
+data Shown { weights: List<Int>, bar: Text, held: List<Text>, allowances: Allowances }
 
 fn shown(tab: BrowserTab) -> Shown {
   Shown {
     weights: weights_shown(tab),
     bar: tab.value("Passing bar"),
     held: tab.texts(css(".weight:has([aria-pressed=true]) label")),
+    allowances: allowances_shown(tab),
   }
 }
 
@@ -128,8 +130,10 @@ fn take_step(tab: BrowserTab, step: Step, edit undoes_to: Shown?) {
     }
     :tune(control) => {
       if not operate(tab, control) { return }
-      if control == :undo { expect undoes_to == shown(tab) }
-      if shown(tab) != before or control is :undo | :load | :back_to_todays {
+      after = shown(tab)
+      if control == :undo { expect undoes_to == after }
+      if control is :suggest | :best_bar { expect after.allowances == before.allowances }
+      if after != before or control is :undo | :load | :back_to_todays {
         undoes_to = if control == :suggest { before } else { none }
       }
     }
@@ -144,7 +148,7 @@ test "whatever she does, Undo is offered only while it would take back nothing b
   tried = all[each(0..all.size)]
   (suggest, undo) = (Step.tune(:suggest), Step.tune(:undo))
   steps: List<Step> = [
-    :save, :tune(:weight(:coding, 10)), :tune(:hold(:coding)),
+    :save, :tune(:weight(:coding, 10)), :tune(:hold(:coding)), :tune(:allowance("1")),
     suggest, tried, undo,
     suggest, tried, suggest, undo,
   ]

@@ -23,6 +23,7 @@ pub view Controls() {
     </p>
     for part in Part.all { <WeightSlider part={part}/> }
     <BarSlider/>
+    <p class="allowance-count">{words.allowances_in_use(desk.allowances.in_use().size)}</p>
   </section>
 }
 

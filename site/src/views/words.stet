@@ -1,6 +1,6 @@
 // Puts numbers into words in the same way all over the page.
 import ../rules/priority { Priority }
-import ../rules/record { Part, Record }
+import ../rules/record { Part, QuestionSet, Record }
 import ../rules/scheme { Scheme }
 
 // Rounds to the nearest whole percent. There's no rate for a group with nobody in it.
@@ -21,6 +21,12 @@ pub fn compared_with_today(count: Int, count_today: Int) -> Text {
 pub fn describe(scheme: Scheme) -> Text {
   weights = Part.all.map(part => "{part.label} {scheme.weights.of(part)}%")
   "{weights.join(" · ")} · Bar {scheme.bar}"
+}
+
+pub fn cell(set: QuestionSet, part: Part) -> Text { "{set.label}'s {part.name}" }
+
+pub fn allowances_in_use(count: Int) -> Text {
+  "{if count == 0 { "No allowances" } else { count.with_noun("allowance", "allowances") }} in use"
 }
 
 // A verdict goes by the priority that its scheme was saved with, which may not be the one chosen

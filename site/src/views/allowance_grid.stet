@@ -1,0 +1,68 @@
+// The draft's allowances, with a row for each question set and a column for each part.
+import fields
+import extra/data_table
+import widgets/toasts
+import ../desk
+import ../rules/allowances { max_allowance }
+import ../rules/record { Part, QuestionSet }
+import ./words
+
+data Row { set: QuestionSet }
+Row is fields.Fields
+
+fn columns() -> List<data_table.Column> {
+  [data_table.column("set", "Question set", sortable: false, cell_class: "wrap")]
+    + Part.all.map(part => data_table.column(part.name, part.label, has_data: false))
+}
+
+pub view AllowanceGrid() {
+  live rows = QuestionSet.all.map(set => Row { set })
+  live table = data_table.table(@rows, row => row.set.name, columns())
+
+  <section id="allowances" class="panel">
+    <hgroup>
+      <h2>"Allowances by question set"</h2>
+      <p>
+        "An allowance is whole points, from {-max_allowance} to {max_allowance}. It's added to that "
+        "part's mark for everyone who took the set, and the sum is kept within 0 to 100."
+      </p>
+    </hgroup>
+    <data_table.Table table={@table} label="Allowances" cards={false}>
+      view cell(row, field) {
+        match Part.from_name(field) {
+          some(part) => <Cell set={row.set} part={part}/>
+          none => "{row.set.label}"
+        }
+      }
+    </data_table.Table>
+    <div class="row">
+      <button on.click={desk.clear_allowances()}>"Clear allowances"</button>
+    </div>
+  </section>
+}
+
+view Cell(set: QuestionSet, part: Part) {
+  live points = desk.allowances.of(set, part)
+
+  // The field goes back to showing the allowance once this has run.
+  fn finish(typed: Str) {
+    wanted = allowances.read(typed) else {
+      rule = "An allowance has to be a whole number from {-max_allowance} to {max_allowance}"
+      return toasts.show("{rule}, so {words.cell(set, part)} is still {@points}.", kind: :error)
+    }
+
+    desk.set_allowance(set, part, wanted)
+  }
+
+  // It's a text field, since a number field reports "x" as a blank, and a phone's keypad for
+  // numbers may have no minus.
+  <span class="allowance" class.in-use={@points != 0}>
+    <input
+      aria-label="Allowance for {words.cell(set, part)}"
+      autocomplete="off"
+      enterkeyhint="done"
+      value={"{@points}"}
+      on.change={finish(value)}
+    />
+  </span>
+}
