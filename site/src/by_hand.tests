@@ -1,8 +1,16 @@
 // The page tests' own arithmetic on the records. It shares no code with the rules that it checks.
-import ./rules/allowances { Allowances }
+import ./rules/allowances { Allowances, ForSet }
 import ./rules/record { Outcome, Record, Scores }
 
 pub const todays_weights = [50, 10, 15, 25]
+
+// What evening out gives in history 1.
+pub const evened = Allowances {
+  chat_server: ForSet { design: -8 },
+  log_parser: ForSet { debugging: 11 },
+  rate_limiter: ForSet { coding: -9 },
+  ride_matcher: ForSet { coding: 9 },
+}
 
 // A row for each set and a column for each part, in the page's order.
 pub fn grid(given: Allowances) -> List<List<Int>> {

@@ -1,6 +1,7 @@
 // The scheme that's being tuned. It only ever meets the open records.
 import ./archive
 import ./rules/allowances { Allowance, no_allowances }
+import ./rules/evening
 import ./rules/logbook { Entry }
 import ./rules/priority { Priority }
 import ./rules/rebalance
@@ -47,6 +48,10 @@ pub fn set_weight(part: Part, wanted: Percent) {
 
 pub fn set_allowance(set: QuestionSet, part: Part, points: Allowance) {
   slide_to(Scheme { ..@draft, allowances: @allowances.replacing(set, part, points) })
+}
+
+pub fn even_out() {
+  slide_to(Scheme { ..@draft, allowances: evening.even_out(archive.history.open) })
 }
 
 pub fn clear_allowances() { slide_to(Scheme { ..@draft, allowances: no_allowances }) }

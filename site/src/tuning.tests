@@ -16,6 +16,7 @@ pub type Control =
   | back_to_todays
   | load
   | allowance(Text)
+  | even_out
   | clear_allowances
 
 // A bar of 55 is where the first suggestion puts it, so that one may change nothing. So may an
@@ -23,7 +24,7 @@ pub type Control =
 pub fn all_controls() -> List<Control> {
   others: List<Control> = [
     :suggest, :undo, :bar(55), :bar(60), :best_bar, :plot, :back_to_todays, :load,
-    :allowance("7"), :allowance("0"), :allowance("x"), :clear_allowances,
+    :allowance("7"), :allowance("0"), :allowance("x"), :even_out, :clear_allowances,
   ]
   others
     + Part.all.map(part => Control.weight(part, 30))
@@ -45,6 +46,7 @@ pub fn operate(tab: BrowserTab, control: Control) -> Bool {
     :back_to_todays => ("Back to today's", none)
     :load => ("Load look 1", none)
     :allowance(text) => (field_for(:ride_matcher, :coding), text)
+    :even_out => ("Even out the sets", none)
     :clear_allowances => ("Clear allowances", none)
   }
 

@@ -26,5 +26,6 @@
   :root #allowances :is(th, td) { min-width: 0; padding: 0.25rem 0.1rem; font-size: 0.8rem; text-align: center }
   :root #allowances th { font-size: 0.68rem; white-space: normal }
   :root #allowances :is(th, td):first-child { text-align: start }
+  :root .allowance { flex-direction: column; gap: 0.1rem }
   :root .allowance input { width: 3rem; padding-inline: 0.4rem; font-size: 16px }
 }

@@ -22,5 +22,7 @@
 .decision:is(.good_turned_away, .weak_passed) { font-weight: 600 }
 .decision:is(.unknown_passed, .unknown_turned_away) { color: var(--muted-foreground) }
 
+.allowance { display: inline-flex; align-items: center; gap: 0.5rem }
+.allowance small { color: var(--muted-foreground) }
 .allowance input { width: 3.4rem; text-align: end; font-variant-numeric: tabular-nums }
 .allowance.in-use input { border-color: var(--primary-text); color: var(--primary-text); font-weight: 600 }

@@ -2,8 +2,10 @@
 import fields
 import extra/data_table
 import widgets/toasts
+import ../archive
 import ../desk
 import ../rules/allowances { max_allowance }
+import ../rules/evening
 import ../rules/record { Part, QuestionSet }
 import ./words
 
@@ -24,7 +26,8 @@ pub view AllowanceGrid() {
       <h2>"Allowances by question set"</h2>
       <p>
         "An allowance is whole points, from {-max_allowance} to {max_allowance}. It's added to that "
-        "part's mark for everyone who took the set, and the sum is kept within 0 to 100."
+        "part's mark for everyone who took the set, and the sum is kept within 0 to 100. The means "
+        "are of the open records, before allowances."
       </p>
     </hgroup>
     <data_table.Table table={@table} label="Allowances" cards={false}>
@@ -36,13 +39,18 @@ pub view AllowanceGrid() {
       }
     </data_table.Table>
     <div class="row">
-      <button on.click={desk.clear_allowances()}>"Clear allowances"</button>
+      <button on.click={desk.even_out()}>"Even out the sets"</button>
+      <button class="ghost" on.click={desk.clear_allowances()}>"Clear allowances"</button>
+      <small class="muted">
+        "Evening out replaces all twenty, and allows for a mean that's {evening.min_gap} or more from its part's middle one."
+      </small>
     </div>
   </section>
 }
 
 view Cell(set: QuestionSet, part: Part) {
   live points = desk.allowances.of(set, part)
+  live mean = evening.mean(archive.history.open, set, part)
 
   // The field goes back to showing the allowance once this has run.
   fn finish(typed: Str) {
@@ -59,10 +67,14 @@ view Cell(set: QuestionSet, part: Part) {
   <span class="allowance" class.in-use={@points != 0}>
     <input
       aria-label="Allowance for {words.cell(set, part)}"
+      aria-describedby="mean-{set.name}-{part.name}"
       autocomplete="off"
       enterkeyhint="done"
       value={"{@points}"}
       on.change={finish(value)}
     />
+    <small id="mean-{set.name}-{part.name}">
+      if @mean is some(mark) { "mean {mark}" } else { "no mean" }
+    </small>
   </span>
 }

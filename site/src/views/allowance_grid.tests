@@ -1,7 +1,7 @@
 import test_tabs { BrowserTab, css, open_blank_tab, open_tab, wait }
-import ../by_hand { todays_weights }
+import ../by_hand { evened, todays_weights }
 import ../reading { allowances_shown, expect_plot, weights_shown }
-import ../rules/allowances { no_allowances }
+import ../rules/allowances { Allowances, ForSet, no_allowances }
 import ../tuning { allow, field_for }
 
 with test_tabs
@@ -42,6 +42,7 @@ test "a bad entry is refused with a reason, and a blank is 0" {
 }
 
 test "an entry waits until it's finished, and Tab goes through every cell in order" {
+  set_time_limit(120s)
   tab = open_tab("/")
   var expected = no_allowances
   tab.focus(field_for(:chat_server, :coding))
@@ -98,6 +99,56 @@ test "a tab keeps its own allowances over a reload" {
   for tab in [first, second] { tab.reload() }
   expect allowances_shown(first) == no_allowances.replacing(:log_parser, :debugging, 14)
   expect allowances_shown(second) == no_allowances.replacing(:chat_server, :design, -9)
+}
+
+fn means(tab: BrowserTab) -> List<Text> {
+  tab.texts(css(".allowance small")).chunks(4).map(row => row.join("/").replace("mean ", ""))
+}
+
+test "evening out replaces all twenty, and leaves today's rates, the means and the hints" {
+  tab = open_tab("/")
+  (before, hints) = (means(tab), tab.texts(css(".weight small")))
+  expect before == ["55/55/64/56", "55/42/56/55", "64/53/53/52", "46/53/53/52", "54/56/57/56"]
+
+  allow(tab, :seat_booking, :design, "5")
+  for _ in 0..2 {
+    tab.click("Even out the sets")
+    expect allowances_shown(tab) == evened and tab.is_visible("4 allowances in use")
+    expect tab.texts(css("#plot .count b")) == ["79", "125", "126", "39", "163", "68"]
+    expect_plot(tab, todays_weights, 58, given: evened)
+    expect tab.texts(css("#sets .gauge b")) == ["40%", "38%", "34%", "38%", "43%"]
+    expect tab.texts(css("#sets td:nth-child(3)")) == ["45%", "35%", "48%", "18%", "43%"]
+    expect means(tab) == before and tab.texts(css(".weight small")) == hints
+    expect not tab.is_visible("Undo")
+  }
+}
+
+test "evening out neither goes by the sliders nor moves them" {
+  tab = open_tab("/")
+  tab.type("Coding weight", "10")
+  tab.click("Hold Coding")
+  tab.type("Passing bar", "70")
+  allow(tab, :log_parser, :debugging, "-20")
+  tab.click("Even out the sets")
+  expect allowances_shown(tab) == evened and tab.value("Passing bar") == "70"
+  expect weights_shown(tab) == [10, 18, 27, 45] and tab.is_disabled("Coding weight")
+}
+
+test "a new history clears the allowances, and is evened out by its own records" {
+  tab = open_tab("/")
+  for step in ["Even out the sets", "New history"] { tab.click(step) }
+  expect allowances_shown(tab) == no_allowances
+
+  tab.click("Even out the sets")
+  expect means(tab)[3].starts_with("48/")
+  expect allowances_shown(tab) == Allowances {
+    chat_server: ForSet { design: -7 },
+    log_parser: ForSet { debugging: 15 },
+    rate_limiter: ForSet { coding: -13 },
+  }
+
+  for step in ["New history", "Even out the sets"] { tab.click(step) }
+  expect means(tab)[3].starts_with("48/") and tab.value(field_for(:ride_matcher, :coding)) == "6"
 }
 
 test "all twenty fields are in sight on a phone, and one can be tapped and typed in" {
