@@ -3,9 +3,10 @@ import fields
 import extra/data_table
 import ../archive
 import ../desk
+import ../rules/evening
 import ../rules/mistakes
 import ../rules/question_sets
-import ../rules/record { QuestionSet, Record }
+import ../rules/record { Part, QuestionSet, Record }
 import ../rules/scheme { Scheme, today }
 import ./words
 
@@ -56,11 +57,13 @@ pub view SetTable() {
     data_table.column("weak_passed", "Weak passed", cell_class: "weak_passed"),
   ]
   live table = data_table.table(@rows, row => row.name, @columns)
+  live note = hard_and_easy(archive.history.open)
 
   <section id="sets" class="panel">
     <hgroup>
       <h2>"Pass rates by question set"</h2>
       <p>{widest_gap(@rows)}</p>
+      <p>{@note}</p>
     </hgroup>
     <data_table.Table table={@table} label="Question sets">
       view cell(row, field) {
@@ -90,6 +93,27 @@ fn widest_gap(rows: [Row]) -> Text {
   easiest = rows.max_by(row => row.rate) else return ""
   hardest = rows.min_by(row => row.rate) else return ""
   if easiest.percent() == hardest.percent() { return "Every set passes {easiest.percent()}." }
-  "{easiest.name} passes {easiest.percent()} and {hardest.name} only {hardest.percent()}. "
-    + "Sets are dealt at random, so a gap comes from the questions or from luck, which alone can open one of 20 points."
+  "{easiest.name} passes {easiest.percent()} and {hardest.name} only {hardest.percent()}."
+}
+
+// All that evening out would allow for, with the widest gap first.
+fn hard_and_easy(records: [Record]) -> Text {
+  named = QuestionSet.all
+    .flat_map(
+      set => Part.all.map(part => (evening.hardness(records, set, part), words.cell(set, part)))
+    )
+    .filter(((points, _)) => points != 0)
+    .sorted_by(((points, _)) => (-points.abs(), -points))
+    .map(
+      ((
+        points,
+        cell,
+      )) => "{cell} is {if points > 0 { "hard" } else { "easy" }} by {points.abs()} points"
+    )
+
+  if named.is_empty() {
+    return "No set has a part that's hard or easy enough to allow for."
+  }
+
+  "{named.join(". ")}."
 }

@@ -2,6 +2,7 @@ import test_tabs { css, open_tab }
 import ../by_hand { todays_weights }
 import ../reading { expect_share }
 import ../rules/invent
+import ../rules/samples { flat }
 
 with test_tabs
 
@@ -39,36 +40,40 @@ test "each question set shows its own pass rate and mistakes" {
 test "no set is singled out when they all pass the same share" {
   tab = open_tab("/")
   tab.type("Passing bar", "0")
-  expect tab.texts(css("#sets hgroup p")) == ["Every set passes 100%."]
+  expect tab.texts(css("#sets hgroup p:first-of-type")) == ["Every set passes 100%."]
 }
 
-// No question set changes a communication score, so with all the weight there, a gap is pure luck.
-test "a gap that's pure luck isn't blamed on the questions" {
+test "the note names each hard and easy part, whatever the scheme is" {
+  note = "Log parser's debugging is hard by 11 points. Ride matcher's coding is hard by 9 points. "
+    + "Rate limiter's coding is easy by 9 points. Chat server's design is easy by 8 points."
   tab = open_tab("/")
-  tab.type("Communication weight", "100")
-  tab.type("Passing bar", "64")
-  expect tab.has_text(
-    css("#sets hgroup"),
-    "Sets are dealt at random, so a gap comes from the questions or from luck, which alone can open one of 20 points.",
-  )
+  expect tab.texts(css("#sets hgroup p"))
+    == ["Rate limiter passes 48% and Ride matcher only 18%.", note]
+  tab.click("Even out the sets")
+  expect tab.texts(css("#sets hgroup p"))
+    == ["Seat booking passes 43% and Rate limiter only 34%.", note]
+
+  tab.click("New history")
+  expect tab.texts(css("#sets hgroup p:last-of-type")) == [
+    "Log parser's debugging is hard by 15 points. Rate limiter's coding is easy by 13 points. "
+      + "Chat server's design is easy by 7 points.",
+  ]
 }
 
-// In points, when the scheme goes by communication alone.
-fn gap_by_luck(records: [Record], bar: Int) -> F64 {
-  rates = QuestionSet.all
-    .map(set => {
-      took_it = records.filter(record => record.question_set == set)
-      100.0 * F64(took_it.count(record => record.scores.communication >= bar)) / F64(took_it.size)
-    })
-    .sorted()
-  rates[rates.size - 1] - rates[0]
+test "the note says when there's nothing to allow for, and gives a gap that's past the range in full" {
+  level = QuestionSet.all.map(set => flat(50 + Int(set), :good, question_set: set))
+  for records in [level, level[1..].list()] {
+    expect hard_and_easy(records) == "No set has a part that's hard or easy enough to allow for."
+  }
+
+  expect hard_and_easy(level + [flat(0, :weak)])
+    .starts_with("Chat server's coding is hard by 27 points.")
 }
 
-test "the page allows luck as wide a gap as it opens at any bar, in each kind of history" {
-  note = open_tab("/").texts(css("#sets hgroup p")).join("")
-  allowed = note.cut_text("can open one of ").1?.cut(' ').0.to_float() else 0.0
+// No question set changes a communication score, so a gap there is pure luck.
+test "a gap that's pure luck isn't blamed on the questions, in each kind of history" {
   for number in 1..=5 {
-    open = invent.history(number).open
-    for bar in 0..=100 { expect gap_by_luck(open, bar) <= allowed }
+    note = hard_and_easy(invent.history(number).open)
+    expect note.contains("'s debugging") and not note.contains("'s communication")
   }
 }
