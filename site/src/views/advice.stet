@@ -3,6 +3,7 @@ import icons { Icon }
 import widgets/toasts
 import ../archive
 import ../desk
+import ../rules/allowances { no_allowances }
 import ../rules/priority { Priority }
 import ../rules/sliders { Sliders }
 import ../rules/suggest
@@ -37,7 +38,8 @@ task offer_undo {
   claim never uses Sliders.adjust
   claim never uses Sliders.load
 
-  notice = "This is the best fit to the open records, in steps of {suggest.step}%."
+  proviso = if desk.allowances == no_allowances { "" } else { " with your allowances" }
+  notice = "This is the best fit to the open records{proviso}, in steps of {suggest.step}%."
   if await toasts.show_with_button(notice, "Undo") { desk.undo() }
 }
 

@@ -1,9 +1,9 @@
 import test_tabs { BrowserTab, css, open_tab, wait }
-import ../by_hand
+import ../by_hand { evened, todays_weights }
 import ../reading { allowances_shown, expect_plot, weights_shown }
-import ../rules/allowances { Allowances }
+import ../rules/allowances { Allowances, no_allowances }
 import ../rules/invent
-import ../tuning { Control, all_controls, operate }
+import ../tuning { Control, all_controls, allow, operate }
 
 with test_tabs
 
@@ -103,6 +103,39 @@ test "Undo times out ten seconds after its own suggestion" {
   tab.type("Which mistake is worse?", "Both are as bad")
   tab.click("Suggest a scheme")
   expect tab.is_visible("Undo")
+}
+
+test "advice goes by the allowances and leaves them alone, and so does Undo" {
+  tab = open_tab("/")
+  expect tab.is_visible("Best bar for these weights: 50")
+  tab.click("Even out the sets")
+  expect tab.is_visible("Best bar for these weights: 52")
+
+  tab.click("Suggest a scheme")
+  expect weights_shown(tab) == [20, 45, 20, 15] and allowances_shown(tab) == evened
+  expect tab.texts(css("#plot .count b")) == ["26", "178", "144", "21", "130", "101"]
+  expect_plot(tab, [20, 45, 20, 15], 55, given: evened)
+  expect tab.is_visible(
+    "This is the best fit to the open records with your allowances, in steps of 5%."
+  )
+
+  tab.click("Undo")
+  expect weights_shown(tab) == todays_weights and tab.value("Passing bar") == "58"
+  expect allowances_shown(tab) == evened
+
+  for step in ["Suggest a scheme", "Clear allowances"] { tab.click(step) }
+  expect not tab.is_visible("Undo") and allowances_shown(tab) == no_allowances
+  expect weights_shown(tab) == [20, 45, 20, 15] and tab.value("Passing bar") == "55"
+}
+
+test "an allowance that's put back doesn't offer Undo again" {
+  tab = open_tab("/")
+  tab.click("Suggest a scheme")
+  expect tab.is_visible("This is the best fit to the open records, in steps of 5%.")
+  for typed in ["5", "0"] {
+    allow(tab, :seat_booking, :design, typed)
+    expect not tab.is_visible("Undo")
+  }
 }
 
 data Shown { weights: List<Int>, bar: Text, held: List<Text>, allowances: Allowances }

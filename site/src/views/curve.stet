@@ -1,6 +1,7 @@
 // A chart of both kinds of mistake at every bar, on the same scale of scores as the dots above it.
 import ../archive
 import ../desk
+import ../rules/allowances { no_allowances }
 import ../rules/mistakes { Mistakes }
 import ../rules/record { Score }
 import ../rules/scheme { today }
@@ -48,7 +49,10 @@ pub view Legend() {
     <li><i class="good_turned_away"></i>"Good turned away"</li>
     <li><i class="weak_passed"></i>"Weak passed"</li>
     <li><i class="total"></i>"Both"</li>
-    <li><i class="total-today"></i>"Both, with today's weights"</li>
+    <li>
+      <i class="total-today"></i>"Both, with today's weights"
+      if desk.allowances != no_allowances { " and no allowances" }
+    </li>
   </ul>
 }
 

@@ -1,6 +1,7 @@
 import test_tabs { BrowserTab, css, open_blank_tab, open_tab }
-import ../by_hand { todays_weights }
+import ../by_hand { evened, todays_weights }
 import ../reading { expect_plot }
+import ../rules/allowances { no_allowances }
 import ../rules/invent
 
 with test_tabs
@@ -37,13 +38,18 @@ fn line(tab: BrowserTab, selector: Str) -> Text {
   tab.attribute(css(selector), "points") else panic("a line has points")
 }
 
-test "the curves give the mistakes at every bar" {
+test "the curves give the mistakes at every bar, and today's has no allowances" {
+  given = each(no_allowances, evened)
   tab = open_tab("/")
   tab.type("Coding weight", "10")
+  if given == evened { tab.click("Even out the sets") }
+  expect tab.has_text(css(".legend"), "today's weights and no allowances") == (given == evened)
+
   open = invent.history(1).open
+  allowed = by_hand.allowed(open, given)
   var lost = List<Text>(), let_in = List<Text>(), both = List<Text>(), both_today = List<Text>()
   for bar in 0..=100 {
-    now = by_hand.six_counts(open, [10, 18, 27, 45], bar)
+    now = by_hand.six_counts(allowed, [10, 18, 27, 45], bar)
     before = by_hand.six_counts(open, todays_weights, bar)
     lost.push("{bar * 10},{-now[0]}")
     let_in.push("{bar * 10},{-now[3]}")
