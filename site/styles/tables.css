@@ -19,6 +19,7 @@
   #logbook :is(th, td):nth-child(5) { padding-left: 1.2rem }
   #sets :is(th, td) { padding-inline: 0.2rem }
 }
+.added { color: var(--primary-text); font-weight: 600 }
 .decision:is(.good_turned_away, .weak_passed) { font-weight: 600 }
 .decision:is(.unknown_passed, .unknown_turned_away) { color: var(--muted-foreground) }
 

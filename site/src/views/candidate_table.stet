@@ -6,6 +6,7 @@ import ../desk
 import ../rules/record { Part, QuestionSet, Record, Scores }
 import ../rules/scheme { Scheme, today }
 import ../rules/tally { Decision }
+import ./words
 
 type Points = Decimal(2)
 
@@ -83,9 +84,20 @@ pub view CandidateTable() {
           "decision" => <span class="decision {row.decision.name}">{row.decision.label}</span>
           "change" => <span class.muted={row.change == :unchanged}>{row.change.label}</span>
           "weighted" => <b>"{row.weighted}"</b>
-          else => "{@table.cell_text(row, field)}"
+          else => if Part.all.first_where(one => field == "scores.{one.name}") is some(part) {
+            <Mark row={row} part={part}/>
+          } else {
+            "{@table.cell_text(row, field)}"
+          }
         }
       }
     </DataTable>
   </section>
+}
+
+view Mark(row: Row, part: Part) {
+  points = desk.allowances.of(row.question_set, part)
+
+  "{row.scores.of(part)}"
+  if points != 0 { " " <small class="added">{words.signed(points)}</small> }
 }

@@ -1,7 +1,8 @@
-import test_tabs { css, open_tab, wait }
+import test_tabs { BrowserTab, css, open_tab, wait }
 import ../by_hand { todays_weights }
 import ../rules/history { peek_at_sealed }
 import ../rules/invent
+import ../tuning { allow }
 
 with test_tabs
 
@@ -54,4 +55,24 @@ test "a sealed candidate can't be looked up" {
   tab.type(css("#candidates input[type=search]"), peek_at_sealed(invent.history(1))[0].name)
   wait(1s)
   expect tab.count(css("#candidates .decision")) == 0
+}
+
+// From "Against today" to the last mark.
+fn figures_for(tab: BrowserTab, name: Str) -> List<Text> {
+  tab.type(css("#candidates input[type=search]"), name)
+  wait(1s)
+  tab.texts(css("#candidates tbody td"))[2..8].list()
+}
+
+test "a mark has its allowance beside it, and the weighted score stops their sum at 0 and 100" {
+  tab = open_tab("/")
+  expect figures_for(tab, "Zoe Berg") == ["Unchanged", "65.15", "86", "34", "70", "33"]
+  allow(tab, :rate_limiter, :coding, "20")
+  expect figures_for(tab, "Zoe Berg") == ["Unchanged", "72.15", "86 +20", "34", "70", "33"]
+  expect figures_for(tab, "Gus Ferrari") == ["Newly passed", "63.95", "60 +20", "67", "35", "48"]
+  expect figures_for(tab, "Lena Jain") == ["Unchanged", "49.90", "45", "6", "37", "85"]
+
+  tab.click("Clear allowances")
+  allow(tab, :log_parser, :debugging, "-20")
+  expect figures_for(tab, "Lena Jain") == ["Unchanged", "49.30", "45", "6 -20", "37", "85"]
 }

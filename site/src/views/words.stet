@@ -25,6 +25,8 @@ pub fn describe(scheme: Scheme) -> Text {
 
 pub fn cell(set: QuestionSet, part: Part) -> Text { "{set.label}'s {part.name}" }
 
+pub fn signed(points: Int) -> Text { if points > 0 { "+{points}" } else { "{points}" } }
+
 pub fn allowances_in_use(count: Int) -> Text {
   "{if count == 0 { "No allowances" } else { count.with_noun("allowance", "allowances") }} in use"
 }
