@@ -24,7 +24,7 @@ dialog.reveal { display: grid; grid-template-columns: minmax(0, 1fr); gap: 1rem;
 .reveal hgroup { outline: none }
 .reveal h2 { margin-block: 0.2rem; font: 600 1.9rem/1.15 var(--font-heading) }
 .reveal p { max-width: none; overflow-wrap: anywhere }
-.reveal .which, .reveal .look { color: var(--muted-foreground); font-size: 0.87rem }
+.reveal .which, .reveal .allowed, .reveal .look { color: var(--muted-foreground); font-size: 0.87rem }
 .reveal .why { color: var(--foreground) }
 .reveal footer { display: flex; flex-wrap: wrap; align-items: center; justify-content: space-between; gap: 0.6rem }
 .verdict-better { color: var(--primary-text) }

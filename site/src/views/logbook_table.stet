@@ -70,6 +70,9 @@ view Cell(position: Size, trial: Trial, field: Str) {
   match field {
     "name" => <span class="saved-name">
       <b>{trial.entry.name}</b> " " <small>{words.describe(trial.entry.scheme)}</small> " "
+      if words.list_allowances(trial.entry.scheme.allowances) is some(listed) {
+        <small class="allowed">{listed}</small> " "
+      }
       <small>{words.judged_by(trial.entry.priority)}</small>
     </span>
     "look" => "{look}"

@@ -1,6 +1,7 @@
-import test_tabs { BrowserTab, css, open_tab }
-import ../by_hand { todays_weights }
-import ../reading { expect_plot }
+import test_tabs { BrowserTab, css, open_blank_tab, open_tab }
+import ../by_hand { evened, todays_weights }
+import ../reading { allowances_shown, expect_plot }
+import ../rules/allowances { no_allowances }
 import ../rules/history { peek_at_sealed }
 import ../rules/invent
 import ../rules/record { Record }
@@ -67,4 +68,47 @@ test "a verdict that the rates beside it don't explain names its priority" {
   for step in ["Save and reveal", "Back to tuning"] { tab.click(step) }
   expect tab.texts(css("#logbook td:nth-child(4), #logbook .badge")) == ["44%", "Better"]
   expect tab.has_text(css("#logbook tbody tr"), "Losing a good one is twice as bad")
+}
+
+test "a scheme that differs only in its allowances is another look, and Load brings them back" {
+  tab = open_tab("/")
+  for step in ["Save and reveal", "Back to tuning", "Even out the sets", "Save and reveal"] {
+    tab.click(step)
+  }
+
+  expect tab.has_text(css(".look"), "This was look 2.") and tab.is_visible("It's too close to call")
+  expect tab.has_text(css(".why"), "mends 16 of today's mistakes and makes 7 new ones.")
+
+  for step in ["Back to tuning", "Load look 1"] { tab.click(step) }
+  expect allowances_shown(tab) == no_allowances and tab.is_disabled("Back to today's")
+  tab.click("Load look 2")
+  tab.reload()
+  expect allowances_shown(tab) == evened
+  tab.click("Back to today's")
+  expect allowances_shown(tab) == no_allowances
+}
+
+// These are the texts that the page stored before it had allowances.
+const old_scheme =
+  `{"weights":{"coding":15,"debugging":40,"design":35,"communication":10},"bar":55}`
+
+const old_logbook = `{"history_number":1,"entries":[{"name":"Scheme 1","scheme":`
+  + old_scheme
+  + `,"priority":"balanced"}]}`
+
+test "a scheme and a draft from before allowances open with none, and the verdict stands" {
+  tab = open_blank_tab()
+  tab.store(:local, "logbook", old_logbook)
+  tab.store(:session, "draft", old_scheme)
+  tab.visit("/")
+  expect_plot(tab, [15, 40, 35, 10], 55)
+  expect tab.texts(css("#logbook td:nth-child(2), #logbook .badge")) == ["1", "Better"]
+
+  tab.click("Saved. See how it did")
+  expect tab.has_text(css(".why"), "mends 53 of today's mistakes and makes 15 new ones.")
+  expect tab.count(css(".allowed")) == 0
+
+  for step in ["Close", "Even out the sets", "Save and reveal"] { tab.click(step) }
+  tab.reload()
+  expect tab.count(css(".saved-name")) == 2 and tab.count(css(".allowed")) == 1
 }

@@ -69,6 +69,9 @@ view Summary(trial: Trial) {
 
   <hgroup tabindex="-1" autofocus>
     <p class="which"><b>{entry.name}</b> " · {words.describe(entry.scheme)}"</p>
+    if words.list_allowances(entry.scheme.allowances) is some(listed) {
+      <p class="allowed">{listed}</p>
+    }
     <h2 class="verdict-{verdict.name}">{title(verdict)}</h2>
     <p class="why">
       "On the sealed records, it mends {changes.mended()} of today's mistakes and makes "

@@ -1,12 +1,13 @@
 import json
 import test_tabs { BrowserTab, css, open_blank_tab, open_tab, wait }
-import ../by_hand { todays_weights }
-import ../reading { expect_share, weights_shown }
+import ../by_hand { evened, todays_weights }
+import ../reading { allowances_shown, expect_share, weights_shown }
 import ../rules/history { peek_at_sealed }
 import ../rules/invent
 import ../rules/record { Record }
 import ../rules/priority
 import ../rules/scheme
+import ../tuning { allow }
 
 with test_tabs
 
@@ -332,4 +333,27 @@ test "a result stays open while another tab saves, and goes with its history" {
   for step in ["Back to tuning", "New history", "Start over"] { other.click(step) }
   save_at_bar(other, 50)
   expect not reading.is_visible(css(".reveal"))
+}
+
+test "the sealed records meet the allowances as they were saved, and don't change evening out" {
+  listed = "Allowances: Chat server's design -8 · Log parser's debugging +11 · "
+    + "Rate limiter's coding -9 · Ride matcher's coding +9"
+  tab = open_tab("/")
+  for step in ["Even out the sets", "Suggest a scheme", "Save and reveal"] { tab.click(step) }
+  expect tab.texts(css(".reveal .allowed")) == [listed]
+  expect tab.is_visible("It holds up on cases it never saw")
+  expect tab.has_text(css(".why"), "mends 53 of today's mistakes and makes 10 new ones.")
+  expect tab.texts(css(".reveal .count b")) == ["25", "101", "100", "29", "85", "60"]
+  expect tab.count(css(".reveal .dot.good_turned_away")) == 25
+  expect tab.count(css(".reveal .dot.weak_passed")) == 29
+  wait(11s)  // The suggestion's toast is drawn inside the dialog until it goes.
+  shown = tab.texts(css(".reveal"))
+
+  for step in ["Back to tuning", "Clear allowances"] { tab.click(step) }
+  expect tab.is_visible("Save and reveal") and tab.texts(css("#logbook .allowed")) == [listed]
+  tab.click("Result of look 1")
+  expect tab.texts(css(".reveal")) == shown
+
+  for step in ["Close", "Even out the sets"] { tab.click(step) }
+  expect allowances_shown(tab) == evened and tab.is_visible("Saved. See how it did")
 }

@@ -1,4 +1,5 @@
 // Puts numbers into words in the same way all over the page.
+import ../rules/allowances { Allowances, no_allowances }
 import ../rules/priority { Priority }
 import ../rules/record { Part, QuestionSet, Record }
 import ../rules/scheme { Scheme }
@@ -26,6 +27,13 @@ pub fn describe(scheme: Scheme) -> Text {
 pub fn cell(set: QuestionSet, part: Part) -> Text { "{set.label}'s {part.name}" }
 
 pub fn signed(points: Int) -> Text { if points > 0 { "+{points}" } else { "{points}" } }
+
+// It's none if they're all 0.
+pub fn list_allowances(given: Allowances) -> Text? {
+  if given == no_allowances { return none }
+  listed = given.in_use().map(one => "{cell(one.set, one.part)} {signed(one.points)}")
+  "Allowances: {listed.join(" · ")}"
+}
 
 pub fn allowances_in_use(count: Int) -> Text {
   "{if count == 0 { "No allowances" } else { count.with_noun("allowance", "allowances") }} in use"
