@@ -22,6 +22,7 @@
   .lane .count b { font-size: 1.15rem }
   .plot .curve { height: 7rem }
   .rates .rate { grid-template-columns: 2.6rem 1fr 9rem; font-size: 0.8rem }
+  :root .reveal .set-rates :is(th, td) { min-width: 0; padding-inline: 0.15rem; font-size: 0.75rem; white-space: normal }
   /* The allowances stay a grid, so that the sets can be compared down a column. */
   :root #allowances :is(th, td) { min-width: 0; padding: 0.25rem 0.1rem; font-size: 0.8rem; text-align: center }
   :root #allowances th { font-size: 0.68rem; white-space: normal }

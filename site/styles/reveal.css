@@ -37,6 +37,10 @@ dialog.reveal { display: grid; grid-template-columns: minmax(0, 1fr); gap: 1rem;
 .rate .figure { color: var(--muted-foreground); white-space: nowrap }
 .rate b { margin-right: 0.2rem; color: var(--foreground) }
 
+.reveal .set-rates tr { --row-background: var(--sheet) }
+.reveal .set-rates :is(th, td) { height: auto; padding-block: 0.15rem; font-size: 0.87rem }
+.reveal .set-rates th:first-child { color: var(--foreground); font-weight: 600 }
+
 .meter { position: relative; display: flex; height: 0.7rem; border-radius: 2px; background: color-mix(in srgb, var(--right) 30%, transparent) }
 .meter i { background: currentColor }
 
@@ -44,3 +48,9 @@ dialog.reveal { display: grid; grid-template-columns: minmax(0, 1fr); gap: 1rem;
   .reveal .lane svg { animation: unseal 1.1s ease-in-out both }
 }
 @keyframes unseal { from { clip-path: inset(0 100% 0 0) } to { clip-path: inset(0) } }
+
+/* On a laptop's screen, the lanes give way so that the caution under them stays in sight. */
+@media (width >= 44rem) and (height < 54rem) {
+  dialog.reveal { gap: 0.6rem }
+  .reveal .lane svg { height: 5.2rem }
+}

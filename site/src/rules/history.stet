@@ -5,6 +5,7 @@ import ./comparison { Comparison }
 import ./dots { Dot }
 import ./logbook { Entry, Logbook }
 import ./priority { Priority }
+import ./question_sets { Passes }
 import ./record { Record }
 import ./scheme { Scheme, today }
 import ./suggest
@@ -54,7 +55,7 @@ pub proof fn sealed_records_never_influence_a_suggestion(
 }
 
 // How a saved scheme did on the records that it was tuned to, and on those that it wasn't.
-pub data Trial { entry: Entry, open: Comparison, sealed: Comparison, sealed_dots: List<Dot> }
+pub data Trial { entry: Entry, open: Comparison, sealed: Comparison, sealed_dots: List<Dot>, sealed_sets: List<Passes> }
 
 // This is the only way to learn what's in the sealed records, and it answers only for the schemes
 // in a logbook. package.stet lets only results.stet ask, which passes the stored one.
@@ -78,11 +79,16 @@ pub fn History.trials(self, logbook: Logbook) -> List<Trial> {
       )
   }
 
+  claim every index, entry in logbook.entries {
+    result[index].sealed_sets == question_sets.passes(@sealed, entry.scheme)
+  }
+
   logbook.entries.map(entry => Trial {
     entry,
     open: comparison.compare(@open, entry.scheme, entry.priority),
     sealed: comparison.compare(@sealed, entry.scheme, entry.priority),
     sealed_dots: dots.stack(@sealed, entry.scheme.weights, entry.scheme.allowances),
+    sealed_sets: question_sets.passes(@sealed, entry.scheme),
   })
 }
 

@@ -1,6 +1,6 @@
 // Splits a tally by the question set that each candidate was given.
 import ./record { QuestionSet, Record }
-import ./scheme { Scheme }
+import ./scheme { Scheme, today }
 import ./tally { Tally }
 
 pub fn count(records: [Record], scheme: Scheme, set: QuestionSet) -> Tally {
@@ -12,6 +12,25 @@ pub fn count(records: [Record], scheme: Scheme, set: QuestionSet) -> Tally {
     == records.count(r => r.question_set == set and r.outcome == :weak and scheme.passes(r))
 
   tally.count(records.filter(record => record.question_set == set), scheme)
+}
+
+pub data Passes { set: QuestionSet, taken: Size, passed: Size, passed_today: Size }
+
+// The result has an item for each set, in order.
+pub fn passes(records: [Record], scheme: Scheme) -> List<Passes> {
+  claim result.size == QuestionSet.all.size
+  claim every index, set in QuestionSet.all {
+    result[index].set == set
+      and result[index].taken == records.count(r => r.question_set == set)
+      and result[index].passed == records.count(r => r.question_set == set and scheme.passes(r))
+      and result[index].passed_today == records.count(r => r.question_set == set and today.passes(r))
+  }
+
+  QuestionSet.all.map(set => {
+    counts = count(records, scheme, set)
+    passed_today = count(records, today, set).passed()
+    Passes { set, taken: counts.total(), passed: counts.passed(), passed_today }
+  })
 }
 
 // No mistake is left out of the table of sets, or blamed on two of them.

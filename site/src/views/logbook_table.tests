@@ -107,6 +107,7 @@ test "a scheme and a draft from before allowances open with none, and the verdic
   tab.click("Saved. See how it did")
   expect tab.has_text(css(".why"), "mends 53 of today's mistakes and makes 15 new ones.")
   expect tab.count(css(".allowed")) == 0
+  expect tab.texts(css(".set-rates tbody b")) == ["56%", "32%", "51%", "48%", "48%"]
 
   for step in ["Close", "Even out the sets", "Save and reveal"] { tab.click(step) }
   tab.reload()

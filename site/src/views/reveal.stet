@@ -1,11 +1,15 @@
 // How a saved scheme did on the sealed records.
+import fields
 import icons { Icon }
+import extra/data_table
 import widgets/dialog
 import ../archive
 import ../results
 import ../rules/comparison { Comparison, Verdict }
 import ../rules/history { Trial }
 import ../rules/priority { Priority }
+import ../rules/question_sets { Passes }
+import ../rules/record { QuestionSet }
 import ../rules/tally { Tally }
 import ./axis { Axis, BarLine }
 import ./lanes { Lanes }
@@ -43,6 +47,7 @@ pub view Reveal() {
         <Rates title="Open records, which it was tuned to" comparison={trial.open}/>
         <Rates title="Sealed records" comparison={trial.sealed}/>
       </div>
+      <SetRates sets={trial.sealed_sets}/>
       <div class="plot">
         <Lanes dots={trial.sealed_dots} bar={trial.entry.scheme.bar} counts={trial.sealed.tally}/>
         <Axis/>
@@ -120,4 +125,36 @@ view Rate(label: Str, counts: Tally) {
       " {counts.wrong()} of {counts.known()}"
     </span>
   </div>
+}
+
+// The sets go across, so that a gap shows along a row.
+data SetsRow { label: Text, is_today: Bool }
+SetsRow is fields.Fields
+
+const sets_rows: List<SetsRow> = [
+  SetsRow { label: "Today", is_today: true },
+  SetsRow { label: "Yours", is_today: false },
+]
+
+view SetRates(sets: List<Passes>) {
+  live columns = [data_table.column("label", "Sealed pass rates", sortable: false)]
+    + QuestionSet.all.map(
+      set => data_table.column(set.name, set.label, numeric: true, has_data: false)
+    )
+  live table = data_table.table(sets_rows, row => row.label, @columns)
+
+  <data_table.Table
+    table={@table}
+    label="Pass rates on the sealed records"
+    cards={false}
+    class="set-rates"
+  >
+    view cell(row, field) {
+      match sets.first_where(one => one.set.name == field) {
+        some(one) if row.is_today => "{words.percent(one.passed_today, one.taken)}"
+        some(one) => <b>{words.percent(one.passed, one.taken)}</b>
+        none => "{row.label}"
+      }
+    }
+  </data_table.Table>
 }

@@ -4,7 +4,7 @@ import ../by_hand { evened, todays_weights }
 import ../reading { allowances_shown, expect_share, weights_shown }
 import ../rules/history { peek_at_sealed }
 import ../rules/invent
-import ../rules/record { Record }
+import ../rules/record { QuestionSet, Record }
 import ../rules/priority
 import ../rules/scheme
 import ../tuning { allow }
@@ -235,6 +235,16 @@ fn costs_in(tab: BrowserTab, place: Str) -> List<Int> {
   ["cost ", "against today's "].filter_map(lead => text.cut_text(lead).1?.cut(' ').0.to_int())
 }
 
+fn pass_rates(records: [Record], weights: [Int], bar: Int) -> Text {
+  rates = QuestionSet.all.map(set => {
+    took_it = records.filter(record => record.question_set == set)
+    passed = took_it.count(record => by_hand.hundredths(record, weights) >= bar * 100)
+    by_hand.percent(passed, took_it.size)
+  })
+
+  rates.join(" ")
+}
+
 test "whatever is saved, the figures beside its verdict bear it out" (
   draft: scheme.Scheme,
   saved_with: priority.Priority,
@@ -262,6 +272,11 @@ test "whatever is saved, the figures beside its verdict bear it out" (
   // Where both mistakes are as bad, the number wrong is the cost.
   expected: List<Int> = if saved_with == :balanced { [] } else { [cost, cost_today] }
   for place in [".why", "#logbook td:nth-child(5)"] { expect costs_in(tab, place) == expected }
+
+  expect tab.texts(css(".set-rates tbody tr")) == [
+    "Today {pass_rates(sealed, todays_weights, 58)}",
+    "Yours {pass_rates(by_hand.allowed(sealed, draft.allowances), weights_shown(tab), draft.bar)}",
+  ]
 
   verdict = tab.texts(css("#logbook .badge"))
   expect tab.has_text(css(".why"), " gain ") == (verdict == ["Better"])
@@ -346,6 +361,9 @@ test "the sealed records meet the allowances as they were saved, and don't chang
   expect tab.texts(css(".reveal .count b")) == ["25", "101", "100", "29", "85", "60"]
   expect tab.count(css(".reveal .dot.good_turned_away")) == 25
   expect tab.count(css(".reveal .dot.weak_passed")) == 29
+  expect tab.texts(css(".set-rates th"))[1..].list() == QuestionSet.all.map(set => "{set.label}")
+  expect tab.texts(css(".set-rates tbody tr"))
+    == ["Today 42% 32% 54% 20% 35%", "Yours 45% 43% 43% 54% 51%"]
   wait(11s)  // The suggestion's toast is drawn inside the dialog until it goes.
   shown = tab.texts(css(".reveal"))
 
