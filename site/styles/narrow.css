@@ -28,5 +28,6 @@
   :root #allowances th { font-size: 0.68rem; white-space: normal }
   :root #allowances :is(th, td):first-child { text-align: start }
   :root .allowance { flex-direction: column; gap: 0.1rem }
+  :root .allowance small { font-size: 0.72rem }
   :root .allowance input { width: 3rem; padding-inline: 0.4rem; font-size: 16px }
 }

@@ -169,11 +169,13 @@ test "all twenty fields are in sight on a phone, and one can be tapped and typed
   expect last.y + last.height - first.y < 400.0 and not tab.overflows_horizontally(css("html"))
 }
 
-test "the left column fits a 1366 by 768 screen" {
+test "the left column fits a 1366 by 768 screen, and an allowance doesn't make the plot taller" {
   tab = open_tab("/")
   tab.resize(1366, 768)
   top = tab.bounding_box(css("aside")).y
+  height = tab.bounding_box(css("main > section")).height
   allow(tab, :log_parser, :design, "-4")
   (column, last) = (tab.bounding_box(css("aside")), tab.bounding_box(css(".envelope")))
   expect top + last.y + last.height - column.y <= 768.0
+  expect tab.bounding_box(css("main > section")).height == height
 }

@@ -50,8 +50,12 @@ pub view Legend() {
     <li><i class="weak_passed"></i>"Weak passed"</li>
     <li><i class="total"></i>"Both"</li>
     <li>
-      <i class="total-today"></i>"Both, with today's weights"
-      if desk.allowances != no_allowances { " and no allowances" }
+      <i class="total-today"></i>
+      if desk.allowances == no_allowances {
+        "Both, with today's weights"
+      } else {
+        "Both, today's weights, no allowances"
+      }
     </li>
   </ul>
 }

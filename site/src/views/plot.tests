@@ -43,7 +43,7 @@ test "the curves give the mistakes at every bar, and today's has no allowances" 
   tab = open_tab("/")
   tab.type("Coding weight", "10")
   if given == evened { tab.click("Even out the sets") }
-  expect tab.has_text(css(".legend"), "today's weights and no allowances") == (given == evened)
+  expect tab.has_text(css(".legend"), "today's weights, no allowances") == (given == evened)
 
   open = invent.history(1).open
   allowed = by_hand.allowed(open, given)
