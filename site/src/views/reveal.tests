@@ -7,7 +7,7 @@ import ../rules/invent
 import ../rules/record { QuestionSet, Record }
 import ../rules/priority
 import ../rules/scheme
-import ../tuning { allow }
+import ../tuning { field_for }
 
 with test_tabs
 
@@ -374,4 +374,33 @@ test "the sealed records meet the allowances as they were saved, and don't chang
 
   for step in ["Close", "Even out the sets"] { tab.click(step) }
   expect allowances_shown(tab) == evened and tab.is_visible("Saved. See how it did")
+}
+
+// A press anywhere finishes an entry, which changes the scheme before the press is over.
+test "a press that finishes an entry takes a look only if its button said that it would" {
+  set_time_limit(120s)
+  is_by_touch = each(false, true)
+  tab = open_blank_tab()
+  if is_by_touch { tab.add_touch_screen() }
+  tab.resize(1366, 768)
+  tab.visit("/")
+  for typed in ["3", "4"] {
+    tab.type(field_for(:ride_matcher, :coding), typed)
+    x = tab.bounding_box(css("#save")).width - 20.0
+    if is_by_touch {
+      tab.finger_down(css("#save"), x, 15.0)
+      tab.finger_up()
+    } else {
+      tab.point_at(css("#save"), x, 15.0)
+      tab.pointer_down()
+      wait(100ms)
+      tab.pointer_up()
+    }
+
+    wait(1s)
+    if typed == "3" { tab.click("Close") }
+    expect tab.texts(css("#logbook .allowed")) == ["Allowances: Ride matcher's coding +3"]
+  }
+
+  expect tab.value(field_for(:ride_matcher, :coding)) == "4" and tab.is_visible("Save and reveal")
 }

@@ -55,7 +55,9 @@ pub view SaveForm() {
           value={edit @name}
         />
       }
-      <button id="save" class="primary">
+      // A press can finish an allowance, and so change the scheme. The key makes that another
+      // button, so a press that began on "See how it did" doesn't end by taking a look.
+      <button id="save" key={@position is none} class="primary">
         if @position is none { "Save and reveal" } else { "Saved. See how it did" }
       </button>
     </div>
