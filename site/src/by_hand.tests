@@ -14,8 +14,13 @@ pub const evened = Allowances {
 
 // A row for each set and a column for each part, in the page's order.
 pub fn grid(given: Allowances) -> List<List<Int>> {
-  [given.chat_server, given.log_parser, given.rate_limiter, given.ride_matcher, given.seat_booking]
-    .map(row => [Int(row.coding), row.debugging, row.design, row.communication].list())
+  [
+    given.chat_server,
+    given.log_parser,
+    given.rate_limiter,
+    given.ride_matcher,
+    given.seat_booking,
+  ].map(row => [Int(row.coding), row.debugging, row.design, row.communication].list())
 }
 
 // Copies of the records, with the marks that are weighted under these allowances.
@@ -29,6 +34,7 @@ pub fn allowed(records: [Record], given: Allowances) -> List<Record> {
       design: max(0, min(100, marks.design + row[2])),
       communication: max(0, min(100, marks.communication + row[3])),
     }
+
     Record { ..record, scores }
   })
 }

@@ -31,14 +31,28 @@ spec fn total_in(records: [Record], set: QuestionSet, part: Part) -> Int {
 // The middle one of the five sets' means, if they all have one.
 fn middle(records: [Record], part: Part) -> Score? {
   claim (result is none) == any set: QuestionSet { count_in(records, set) == 0 }
-  claim if result is some(mark) {
-    QuestionSet.all.count(set => mean(records, set, part) is some(own) and own <= mark) >= 3
-      and QuestionSet.all.count(set => mean(records, set, part) is some(own) and own >= mark) >= 3
+  claim if result is some(found) {
+    QuestionSet.all.count(set => mean(records, set, part) is some(own) and own <= found) >= 3
+      and QuestionSet.all.count(set => mean(records, set, part) is some(own) and own >= found) >= 3
   }
 
-  means = QuestionSet.all.filter_map(set => mean(records, set, part))
-  if means.size < QuestionSet.all.size { return none }
-  means.sorted()[means.size / 2]
+  means = [
+    try mean(records, :chat_server, part),
+    try mean(records, :log_parser, part),
+    try mean(records, :rate_limiter, part),
+    try mean(records, :ride_matcher, part),
+    try mean(records, :seat_booking, part),
+  ]
+  middle_of(means)
+}
+
+fn middle_of(marks: [Score; 5]) -> Score {
+  claim marks.count(mark => mark <= result) >= 3 and marks.count(mark => mark >= result) >= 3
+
+  sorted = marks.sorted()
+  found = sorted[2]
+  prove sorted.count(mark => mark <= found) >= 3 and sorted.count(mark => mark >= found) >= 3
+  found
 }
 
 // By how many points the set makes this part hard, or if it's negative, easy. It's 0 where that may
@@ -76,10 +90,25 @@ pub fn even_out(records: [Record]) -> Allowances {
 
 // Change every outcome and name, and evening out comes to the same.
 pub proof fn only_sets_and_marks_count(a: [Record], b: [Record]) {
-  require a.size == b.size
-  require every index in 0..a.size {
-    a[index].question_set == b[index].question_set and a[index].scores == b[index].scores
+  require have_the_same_sets_and_marks(a, b)
+  claim even_out(a) == even_out(b)
+
+  prove every set: QuestionSet, part: Part { mean(a, set, part) == mean(b, set, part) } by {
+    sums_agree(a, b, set, part)
   }
 
-  claim even_out(a) == even_out(b)
+  prove every part: Part { middle(a, part) == middle(b, part) }
+}
+
+proof fn sums_agree(a: [Record], b: [Record], set: QuestionSet, part: Part) {
+  require have_the_same_sets_and_marks(a, b)
+  claim count_in(a, set) == count_in(b, set) and total_in(a, set, part) == total_in(b, set, part)
+
+  if not a.is_empty() { sums_agree(a[..a.size - 1], b[..b.size - 1], set, part) }
+}
+
+spec fn have_the_same_sets_and_marks(a: [Record], b: [Record]) -> Bool {
+  a.size == b.size and every index in 0..a.size {
+    a[index].question_set == b[index].question_set and a[index].scores == b[index].scores
+  }
 }

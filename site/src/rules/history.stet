@@ -55,7 +55,13 @@ pub proof fn sealed_records_never_influence_a_suggestion(
 }
 
 // How a saved scheme did on the records that it was tuned to, and on those that it wasn't.
-pub data Trial { entry: Entry, open: Comparison, sealed: Comparison, sealed_dots: List<Dot>, sealed_sets: List<Passes> }
+pub data Trial {
+  entry: Entry,
+  open: Comparison,
+  sealed: Comparison,
+  sealed_dots: List<Dot>,
+  sealed_sets: List<Passes>,
+}
 
 // This is the only way to learn what's in the sealed records, and it answers only for the schemes
 // in a logbook. package.stet lets only results.stet ask, which passes the stored one.

@@ -23,7 +23,8 @@ pub fn passes(records: [Record], scheme: Scheme) -> List<Passes> {
     result[index].set == set
       and result[index].taken == records.count(r => r.question_set == set)
       and result[index].passed == records.count(r => r.question_set == set and scheme.passes(r))
-      and result[index].passed_today == records.count(r => r.question_set == set and today.passes(r))
+      and result[index].passed_today
+        == records.count(r => r.question_set == set and today.passes(r))
   }
 
   QuestionSet.all.map(set => {

@@ -26,7 +26,9 @@ pub fn describe(scheme: Scheme) -> Text {
 
 pub fn cell(set: QuestionSet, part: Part) -> Text { "{set.label}'s {part.name}" }
 
-pub fn signed(points: Int) -> Text { if points > 0 { "+{points}" } else { "{points}" } }
+pub fn signed(points: Int) -> Text {
+  if points > 0 { "+{points}" } else { "{points}" }
+}
 
 // It's none if they're all 0.
 pub fn list_allowances(given: Allowances) -> Text? {
