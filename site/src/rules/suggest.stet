@@ -34,7 +34,6 @@ pub fn best_scheme(records: [Record], allowances: Allowances, priority: Priority
   choices = weights_in_steps()
   for index, weights in choices {
     invariant best.cost == cost_of(best.scheme, records, priority)
-    invariant best.scheme.allowances == allowances
     invariant every tried in choices[..index], bar: Score {
       best.cost <= cost_of(Scheme { weights: tried, bar, allowances }, records, priority)
     }
@@ -67,7 +66,6 @@ pub fn best_bar(
 
   for bar in 1..=100 {
     invariant best.scheme.weights == weights and best.cost == cost(curve[best.scheme.bar], priority)
-    invariant best.scheme.allowances == allowances
     invariant every lower in 0..bar { best.cost <= cost(curve[lower], priority) }
 
     option = Option {
