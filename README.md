@@ -49,20 +49,23 @@ These hold for all records and schemes. The files are in site/src/rules/ unless 
 
 | Rule | Where |
 |-|-|
-| The weighted score is each part's score times its own weight, added up. A candidate passes exactly when that's on or above the bar, and a part with no weight decides nothing. | scheme.stet |
-| Raising the bar never passes anyone new, and scoring higher never fails anyone. | scheme.stet |
+| The weighted score is each part's mark, plus its set's allowance and kept within 0 to 100, times its own weight, added up. A candidate passes exactly when that's on or above the bar, and a part with no weight decides nothing. | scheme.stet, allowances.stet |
+| Raising the bar never passes anyone new, and scoring higher in the same set never fails anyone. | scheme.stet |
+| An allowance changes nothing for anyone who took another set, and raising one never fails anyone. With all at 0, as in today's scheme, the marks alone decide. | scheme.stet, allowances.stet |
+| A set's mean is that of just those who took it, to the nearest point with halves up. Evening out gives the allowances described above. It never widens the gap between two sets' means in a part, nor turns it round by 6 or more. | evening.stet |
+| Evening out goes by the sets and marks of the records that it's given, and nothing else. That it's given the open ones is only tested, though it can't be given the sealed ones (see below). | evening.stet |
 | Every record is in exactly one of the six outcome counts, and each count is what its name says. | tally.stet |
 | A candidate with no known outcome is never counted as a right or a wrong decision, and never moves a verdict. The right ones are exactly the good who pass and the weak who don't. | tally.stet, comparison.stet |
 | The mistakes worked out for each bar are the ones that the bar really makes. | mistakes.stet |
 | A question set's row has the passes and both mistakes of just those who took it. The sets' mistakes add up to the whole's. | question_sets.stet, ../views/set_table.stet |
-| Sealed records never influence a suggestion: two histories with the same open records get the same one. | history.stet |
+| Sealed records never influence a suggestion: two histories with the same open records get the same one, for the same allowances and priority. | history.stet |
 | *Suggest a scheme* hands the sliders nothing but such a suggestion, and it's undone only when Undo is pressed. That they then show it is only tested. | ../app.stet, sliders.stet, ../views/advice.stet |
-| Undo puts back the weights, the bar and the holds from just before the latest suggestion. After any change to those, or a load, it has nothing to put back until the next suggestion. That each control goes by this rule, and that the button then goes, is only tested. | sliders.stet |
-| No scheme with weights in steps of 5% has mistakes that cost less than the suggestion's, on the open records. No bar costs less than the "best bar" for its weights. | history.stet, suggest.stet |
+| Undo puts back the weights, the bar, the allowances and the holds from just before the latest suggestion. After any change to those, or a load, it has nothing to put back until the next suggestion. That each control goes by this rule, and that the button then goes, is only tested. | sliders.stet |
+| A suggestion keeps the allowances that it's given. No scheme with those, and weights in steps of 5%, has mistakes that cost less on the open records. No bar costs less than the "best bar" for its weights and allowances. | history.stet, suggest.stet |
 | A mistake that's called twice as bad costs twice as much. | priority.stet |
 | A verdict is better or worse exactly when the cost of the mistakes falls or rises from today's by at least two standard deviations, which takes at least four changed decisions. It's "the same" exactly when no known candidate's decision changes, and otherwise too close. | comparison.stet |
 | The two costs that go with a verdict are the ones that it's judged by: the scheme's mistakes and today's, weighed by the same priority. | comparison.stet |
-| There's one sealed result for each saved scheme and no other. Its counts, verdict and dots come from the sealed records alone, and its verdict uses the priority that it was saved with. | history.stet, dots.stet |
+| There's one sealed result for each saved scheme and no other. Its counts, verdict, dots and each set's passes come from the sealed records alone, under the allowances that it was saved with. Its verdict uses the priority that it was saved with. | history.stet, dots.stet, question_sets.stet |
 | A logbook starts empty, and none of its methods changes or removes an entry. | logbook.stet |
 | *New history* gives up saved schemes only after a yes. That it erases just those that it asked about is only tested. | ../app.stet |
 | Moving a weight never moves another that's held, and leaves four that add up to 100. | rebalance.stet |
@@ -78,7 +81,7 @@ The page doesn't build if it breaks the limits in package.stet, or a `never uses
   archive.stet can make a logbook, and only the Save form can have a scheme added to one.
 - **No tuning control can reach storage,** except to hand session.stet the draft or the priority.
   Only that file and archive.stet can use it.
-- **No suggestion, best bar or hint can read a sealed result.** Only the result's dialog and the table
+- **No suggestion, best bar, hint, mean or evening out can read a sealed result.** Only the result's dialog and the table
   of saved schemes can. Neither can read or move the sliders, apart from drawing a Load button.
 
 The limits say who may call what, and don't follow a value. They wouldn't stop a change that has one
@@ -88,7 +91,8 @@ results.stet, archive.stet, session.stet or invent.stet, or to package.stet.
 
 ### Checked as it runs
 
-Saved weights that don't add up to 100 are refused when they're loaded.
+Saved weights that don't add up to 100, or a saved allowance that's out of range, are refused when
+they're loaded.
 
 ### Only tested
 
@@ -100,6 +104,8 @@ Saved weights that don't add up to 100 are refused when they're loaded.
   logbook is just as it was.
 - The hints under the sliders, how a tie between suggestions is broken, how the other weights share
   what's left, and how high a dot is stacked.
+- Reading a typed allowance, the note on hard and easy parts, and counting and listing the allowances
+  in use. That a scheme saved before there were allowances still opens.
 - The made-up records, and that none is both open and sealed.
 
 ## What was decided where the brief is silent
@@ -123,13 +129,22 @@ Saved weights that don't add up to 100 are refused when they're loaded.
   mistakes on the sealed records, and of today's. The worse mistake counts 2, and the other 1.
 - A tie between suggestions goes to the one nearest today's scheme. A suggestion lets go of any holds.
 - A suggestion has an Undo for ten seconds, which puts back the weights, the bar and the holds from
-  just before it. It's withdrawn for good once, in this tab, she changes any of those, loads a scheme,
-  goes back to today's or starts a new history. A later suggestion that moves the sliders replaces it.
+  just before it. It's withdrawn for good once, in this tab, she changes any of those or an allowance,
+  loads a scheme, goes back to today's or starts a new history.
+  A later suggestion that moves the sliders replaces it.
   Saving, choosing which mistake is worse, or being told that it's the suggested scheme already
-  doesn't withdraw it. Nor does a press that moves nothing, or a finger that scrolls over the plot.
-- *Load*, *Back to today's* and *New history* have no Undo.
+  doesn't withdraw it. Nor does a press or an entry that changes nothing, or a finger that scrolls
+  over the plot.
+- *Load*, *Back to today's*, *New history*, *Even out the sets* and *Clear allowances* have no Undo.
+- An allowance is typed as digits, with or without a sign, so "5.0" is refused. A press elsewhere
+  finishes the entry first. If that makes the scheme a new one, a press on *Saved. See how it did*
+  does nothing more, so that it can't take a look.
+- The note gives the whole gap by which a part is hard or easy, even if that's more than an allowance
+  can make up. The table of people gives an allowance in full even where the sum stops at 0 or 100,
+  and sorts by the mark alone.
 - The history and its saved schemes are kept in the browser and shared by its tabs, so a new history
-  in one tab changes the records in all. Each tab has its own sliders.
+  in one tab changes the records in all. Each tab has its own sliders and allowances,
+  which another tab's new history leaves alone.
   An open result stays as it is, whatever another tab saves, and closes only when its look is gone.
   If another tab changes the saved schemes while *New history* is asking, a yes erases nothing.
 - The seal guards against fooling yourself. Someone with the browser's debugger can read the records.
@@ -143,3 +158,5 @@ session.stet what a tab keeps of that over a reload. views/ draws them.
 The tables are Stet's extra/data_table, and the dialogs, toasts, tooltips, icons and look are Stet's
 too. The charts are SVG, since this kit has no part for them. widgets/range_slider was left because
 each slider has one thumb, and extra/undo because the only undo is the one on a suggestion's toast.
+The allowances are plain fields in a data table. extra/data_table/grid was left because its cells
+open for editing only on a key or a double click, and here each should be a field that a tap opens.
