@@ -52,7 +52,7 @@ These hold for all records and schemes. The files are in site/src/rules/ unless 
 | The weighted score is each part's mark, plus its set's allowance and kept within 0 to 100, times its own weight, added up. A candidate passes exactly when that's on or above the bar, and a part with no weight decides nothing. | scheme.stet, allowances.stet |
 | Raising the bar never passes anyone new, and scoring higher in the same set never fails anyone. | scheme.stet |
 | An allowance changes nothing for anyone who took another set, and raising one never fails anyone. With all at 0, as in today's scheme, the marks alone decide. | scheme.stet, allowances.stet |
-| A set's mean is that of just those who took it, to the nearest point with halves up. Evening out gives the allowances described above. It never widens the gap between two sets' means in a part, nor turns it round by 6 or more. | evening.stet |
+| A set's mean is that of just those who took it, to the nearest point with halves up. Evening out gives the allowances described above. Going by mean plus allowance, it never adds to one set's lead over another in a part, nor leaves the leader 6 or more behind. | evening.stet |
 | Evening out goes by the sets and marks of the records that it's given, and nothing else. That it's given the open ones is only tested, though it can't be given the sealed ones (see below). | evening.stet |
 | Every record is in exactly one of the six outcome counts, and each count is what its name says. | tally.stet |
 | A candidate with no known outcome is never counted as a right or a wrong decision, and never moves a verdict. The right ones are exactly the good who pass and the weak who don't. | tally.stet, comparison.stet |

@@ -73,7 +73,7 @@ pub fn even_out(records: [Record]) -> Allowances {
     }
   }
 
-  // No set overtakes another by more than luck, and no gap between two sets grows.
+  // No set's lead over another grows, and none is overtaken by more than luck.
   claim every a: QuestionSet, b: QuestionSet, part: Part {
     if mean(records, a, part) is some(low)
         and mean(records, b, part) is some(high)
