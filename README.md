@@ -16,8 +16,8 @@ pages are experimental, and it has only been tried in Chromium.
    rate of each question set. A padlock holds a weight while the others move.
 2. **Allow for the sets.** The page names the parts that a set makes hard or easy. Type an allowance
    for any set and part, or press *Even out the sets*.
-3. **Or ask.** Say which mistake is worse, and *Suggest a scheme* finds the best fit to the open
-   records, under the allowances that you have.
+3. **Or ask.** Say which mistake is worse, and how many places there are if they're limited.
+   *Suggest a scheme* finds the best fit to the open records, under the allowances that you have.
 4. **Save and reveal.** Your scheme and today's both meet 400 sealed records, and the page says
    whether yours is better, worse or too close to call, and what each set's pass rate is there.
 5. **Go again.** *New history* makes up other records, whose clients reward different things.
@@ -40,6 +40,21 @@ pages are experimental, and it has only been tried in Chromium.
   keeps its own over a reload.
 - Schemes that differ only in an allowance are different looks. One that was saved before there were
   allowances has none.
+
+## Places
+
+- *Places* is how many final-round places clients have for a history's 1,000 candidates: a whole
+  number from 1 to 1000, or blank for no limit. An entry is finished or refused as an allowance is.
+- Everyone who passes takes a place, whatever their outcome. The places that a scheme fills are its
+  pass rate on the open records times 1,000, to the nearest whole number. The sealed records have no
+  part in that, even after a look.
+- A scheme fits if it fills no more than the places. While there's a limit, the page says how many
+  yours fills, and by how many it's over. One that's over can still be saved.
+- *Suggest a scheme* and *Best bar* give the best of the schemes that fit, or if none does, the best
+  of those with bar 100. A suggestion's notice names the limit that it was made under.
+- The places aren't part of a scheme. Changing them moves no slider, doesn't withdraw Undo, makes no
+  new look, and changes no decision, count or verdict. *Load*, *Back to today's* and *New history*
+  leave them alone, and a tab keeps its own over a reload.
 
 ## The rules it keeps
 
