@@ -3,6 +3,7 @@ import ./archive
 import ./rules/allowances { Allowance, no_allowances }
 import ./rules/evening
 import ./rules/logbook { Entry }
+import ./rules/places { Places }
 import ./rules/priority { Priority }
 import ./rules/rebalance
 import ./rules/record { Part, QuestionSet, Score }
@@ -21,6 +22,7 @@ pub live allowances = @draft.allowances
 pub live held = @sliders.now.held
 pub live undoes_to = @sliders.undoes_to
 pub live priority = session.priority
+pub live limit = session.limit
 
 // The slider that moved last, and the weights from before it did. Each move starts from those, so
 // sliding to 100 and back doesn't wipe out the proportions of the others.
@@ -34,6 +36,8 @@ pub live can_hold_more = @held.size < max_held
 pub fn set_bar(bar: Score) { slide_to(Scheme { ..@draft, bar }) }
 
 pub fn set_priority(chosen: Priority) { session.set_priority(chosen) }
+
+pub fn set_limit(wanted: Places?) { session.set_limit(wanted) }
 
 pub fn set_weight(part: Part, wanted: Percent) {
   start = if @grip is some((gripped, weights)) and gripped == part {

@@ -34,7 +34,7 @@ test "tuning saves nothing, and shows nothing of the sealed records but their nu
       + "Debugging 18% Good candidates lead weak ones by 22 points. "
       + "Design 27% Good candidates lead weak ones by 13 points. "
       + "Communication 45% Good candidates lead weak ones by 7 points. "
-      + "{beside_the_bar()} No allowances in use Which mistake is worse? Both are as bad Suggest a scheme "
+      + "{beside_the_bar()} No allowances in use Which mistake is worse? Both are as bad Places Suggest a scheme "
       + "400 more records are sealed. Save a scheme to try it on them. Save and reveal",
   ]
 }

@@ -18,6 +18,7 @@ pub type Control =
   | allowance(Text)
   | even_out
   | clear_allowances
+  | places(Text)
 
 // A bar of 55 is where the first suggestion puts it, so that one may change nothing. So may an
 // allowance of 0, and one of x is refused.
@@ -25,6 +26,7 @@ pub fn all_controls() -> List<Control> {
   others: List<Control> = [
     :suggest, :undo, :bar(55), :bar(60), :best_bar, :plot, :back_to_todays, :load,
     :allowance("7"), :allowance("0"), :allowance("x"), :even_out, :clear_allowances,
+    :places("450"), :places("x"),
   ]
   others
     + Part.all.map(part => Control.weight(part, 30))
@@ -48,6 +50,7 @@ pub fn operate(tab: BrowserTab, control: Control) -> Bool {
     :allowance(text) => (field_for(:ride_matcher, :coding), text)
     :even_out => ("Even out the sets", none)
     :clear_allowances => ("Clear allowances", none)
+    :places(text) => ("Places", text)
   }
 
   if not tab.is_visible(target) or tab.is_disabled(target) { return false }
@@ -59,7 +62,7 @@ pub fn operate(tab: BrowserTab, control: Control) -> Bool {
     none => tab.press_in(target, "enter")
   }
 
-  if control is :allowance(_) { tab.press("enter") }
+  if control is :allowance(_) | :places(_) { tab.press("enter") }
   true
 }
 
@@ -69,5 +72,10 @@ pub fn field_for(set: QuestionSet, part: Part) -> Text {
 
 pub fn allow(tab: BrowserTab, set: QuestionSet, part: Part, typed: Str) {
   tab.type(field_for(set, part), typed)
+  tab.press("enter")
+}
+
+pub fn limit_places(tab: BrowserTab, typed: Str) {
+  tab.type("Places", typed)
   tab.press("enter")
 }

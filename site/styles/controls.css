@@ -1,5 +1,5 @@
 /* The sliders stay in reach beside the tables, and scroll by themselves in a short window. */
-.controls { position: sticky; top: 0.6rem; display: grid; gap: 0.6rem; max-height: calc(100dvh - 1.2rem); overflow-y: auto; scrollbar-width: thin }
+.controls { position: sticky; top: 0.6rem; display: grid; gap: 0.5rem; max-height: calc(100dvh - 1.2rem); overflow-y: auto; scrollbar-width: thin }
 .running-count { display: none }
 
 .slider { display: grid; grid-template-columns: 1fr auto auto; align-items: center; column-gap: 0.3rem }
@@ -23,6 +23,13 @@
   background: var(--unknown);
 }
 
-.controls .panel { gap: 0.5rem; padding: 0.7rem 1.1rem }
+.controls .panel { gap: 0.35rem; padding: 0.55rem 1.1rem }
 .controls .panel:first-child { gap: 0.3rem }
 .allowance-count { font-size: 0.87rem; font-weight: 600; line-height: 1.2 }
+
+/* The line goes beside the field and is no taller. A press can finish an entry, which mustn't move the button under it. */
+.places { display: grid; grid-template-columns: auto 4.2rem minmax(0, 1fr); align-items: center; gap: 0.4rem }
+.places > * { margin: 0 }
+.places input { width: 100%; padding-inline: 0.4rem; font-variant-numeric: tabular-nums }
+.places small { font-size: 0.78rem; line-height: 1.2 }
+.places b { white-space: nowrap }

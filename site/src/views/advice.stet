@@ -4,12 +4,15 @@ import widgets/toasts
 import ../archive
 import ../desk
 import ../rules/allowances { no_allowances }
+import ../rules/places
 import ../rules/priority { Priority }
 import ../rules/sliders { Sliders }
 import ../rules/suggest
+import ./words
 
 pub view Advice() {
-  // So the claims in app.stet cover all that the button puts on the sliders.
+  // So the claims in app.stet cover all that the button puts on the sliders, and the places can't
+  // move them.
   claim never uses Sliders.adjust
   claim never uses Sliders.load
 
@@ -20,8 +23,40 @@ pub view Advice() {
         for choice in Priority.all { <option value={choice.name}>{choice.label}</option> }
       </select>
     </label>
+    <div class="places">
+      <label for="places">"Places"</label>
+      // It's a text field, since a number field reports "x" as a blank.
+      <input
+        id="places"
+        aria-describedby={if desk.limit is none { none } else { "places-filled" }}
+        autocomplete="off"
+        enterkeyhint="done"
+        inputmode="numeric"
+        placeholder="No limit"
+        value={if desk.limit is some(limit) { "{limit}" } else { "" }}
+        on.change={finish_places(value)}
+      />
+      if desk.limit is some(limit) {
+        filled = places.filled(desk.draft, archive.history.open)
+        <small id="places-filled">
+          "Fills about {filled.with_commas()} of {words.places(limit)}"
+          if filled > limit { ", " <b class="danger">"{filled - limit} over"</b> }
+        </small>
+      }
+    </div>
     <button on.click={apply_suggestion()}><Icon name={icons.sparkles}/>"Suggest a scheme"</button>
   </section>
+}
+
+// The field goes back to showing the limit once this has run.
+fn finish_places(typed: Str) {
+  wanted = places.read(typed) catch _ {
+    rule = "Places has to be blank or a whole number from 1 to {places.candidates}"
+    kept = if desk.limit is some(limit) { "it's still {limit}" } else { "there's still no limit" }
+    return toasts.show("{rule}, so {kept}.", kind: :error)
+  }
+
+  desk.set_limit(wanted)
 }
 
 fn apply_suggestion() {

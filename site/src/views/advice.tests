@@ -166,6 +166,7 @@ fn take_step(tab: BrowserTab, step: Step, edit undoes_to: Shown?) {
       after = shown(tab)
       if control == :undo { expect undoes_to == after }
       if control is :suggest | :best_bar { expect after.allowances == before.allowances }
+      if control is :places(_) { expect after == before }
       if after != before or control is :undo | :load | :back_to_todays {
         undoes_to = if control == :suggest { before } else { none }
       }

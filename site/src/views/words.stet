@@ -41,6 +41,8 @@ pub fn allowances_in_use(count: Int) -> Text {
   "{if count == 0 { "No allowances" } else { count.with_noun("allowance", "allowances") }} in use"
 }
 
+pub fn places(count: Int) -> Text { count.with_noun("place", "places") }
+
 // A verdict goes by the priority that its scheme was saved with, which may not be the one chosen
 // now.
 pub fn judged_by(priority: Priority) -> Text { "Judged as saved: {priority.label}" }
@@ -59,4 +61,5 @@ pub fn lead(points: Int) -> Text {
 expect [percent(1, 3), percent(2, 3), percent(1, 8), percent(0, 0)] == ["33%", "67%", "13%", "–"]
 expect compared_with_today(5, 8) == "3 fewer than today"
 expect compared_with_today(9, 8) == "1 more than today"
+expect [places(1), places(1000)] == ["1 place", "1,000 places"]
 expect lead(-1) == "Good candidates trail weak ones by 1 point."

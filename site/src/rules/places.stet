@@ -1,0 +1,38 @@
+// Clients have only so many final-round places, and everyone who passes takes one. A limit on them
+// is a `Places?`, which is none when there's no limit.
+import unicode
+import ./record { Record }
+import ./scheme { Scheme }
+
+// The places are for a whole history. This isn't counted from one, since that would let the number
+// of sealed records influence a suggestion.
+pub const candidates = 1000
+
+pub type Places = Int where 1 <= it <= candidates
+
+// About how many places all the candidates would fill, if they passed at the rate that these do.
+pub fn filled(scheme: Scheme, records: [Record]) -> Int {
+  // It's the nearest whole number, with halves up.
+  spec passed = records.count(r => scheme.passes(r))
+  claim if records.is_empty() {
+    result == 0
+  } else {
+    (2 * result - 1) * records.size <= 2 * 1000 * passed < (2 * result + 1) * records.size
+  }
+
+  scale_up(records.count(r => scheme.passes(r)), records.size)
+}
+
+fn scale_up(passed: Int, total: Size) -> Int {
+  if total == 0 { 0 } else { (2 * candidates * passed + total) / (2 * total) }
+}
+
+pub type NotPlaces {}
+
+// Reads what she typed, where a blank means no limit.
+pub fn read(typed: Str) -> Places? {
+  text = unicode.trim(typed)
+  if text.is_empty() { return none }
+  number = text.to_int() else fail NotPlaces {}
+  some(Places.of(number) else fail NotPlaces {})
+}
