@@ -1,8 +1,9 @@
 // Clients have only so many final-round places, and everyone who passes takes one. A limit on them
 // is a `Places?`, which is none when there's no limit.
 import unicode
-import ./record { Record }
-import ./scheme { Scheme }
+import ./allowances { Allowances }
+import ./record { Record, Score }
+import ./scheme { Scheme, Weights }
 
 // The places are for a whole history. This isn't counted from one, since that would let the number
 // of sealed records influence a suggestion.
@@ -25,6 +26,36 @@ pub fn filled(scheme: Scheme, records: [Record]) -> Int {
 
 fn scale_up(passed: Int, total: Size) -> Int {
   if total == 0 { 0 } else { (2 * candidates * passed + total) / (2 * total) }
+}
+
+pub fn fits(scheme: Scheme, records: [Record], limit: Places?) -> Bool {
+  most = limit else return true
+  filled(scheme, records) <= most
+}
+
+// Every higher bar fits too. It's none if even 100 doesn't. The search for a suggestion asks this
+// of every set of weights, so it goes through the records once, and not for each bar.
+pub fn lowest_bar_that_fits(
+  records: [Record],
+  weights: Weights,
+  allowances: Allowances,
+  limit: Places?,
+) -> Score? {
+  claim every bar: Score {
+    fits(Scheme { weights, bar, allowances }, records, limit) == (bar >= (result else 101))
+  }
+
+  most = limit else return 0
+  var at_score = List.filled(101, 0)
+  for record in records { at_score[weights.highest_bar_passed(record, allowances)] += 1 }
+
+  var passed: Int = records.size
+  for bar in 0..=100 {
+    if scale_up(passed, records.size) <= most { return bar }
+    passed -= at_score[bar]
+  }
+
+  none
 }
 
 pub type NotPlaces {}

@@ -2,6 +2,7 @@
 // The allowances are given, and only the weights and the bar are chosen.
 import ./allowances { Allowances }
 import ./mistakes { Mistakes }
+import ./places { Places }
 import ./priority { Priority }
 import ./record { Part, Record, Score }
 import ./scheme { Scheme, Weights, today }
@@ -9,7 +10,7 @@ import ./scheme { Scheme, Weights, today }
 // Finer steps would mostly fit the luck of a few hundred records.
 pub const step = 5
 
-pub data Option { scheme: Scheme, cost: Int }
+pub data Option { scheme: Scheme, cost: Int, fits: Bool }
 
 pub spec fn cost_of(scheme: Scheme, records: [Record], priority: Priority) -> Int {
   made = mistakes.made_by(scheme, records)
@@ -30,7 +31,7 @@ pub fn best_scheme(records: [Record], allowances: Allowances, priority: Priority
     }
   }
 
-  var best = best_bar(records, today.weights, allowances, priority)
+  var best = best_bar(records, today.weights, allowances, priority, none)
   choices = weights_in_steps()
   for index, weights in choices {
     invariant best.cost == cost_of(best.scheme, records, priority)
@@ -38,7 +39,7 @@ pub fn best_scheme(records: [Record], allowances: Allowances, priority: Priority
       best.cost <= cost_of(Scheme { weights: tried, bar, allowances }, records, priority)
     }
 
-    option = best_bar(records, weights, allowances, priority)
+    option = best_bar(records, weights, allowances, priority, none)
     if option.beats(best) { best = option }
   }
 
@@ -50,27 +51,37 @@ pub fn best_bar(
   weights: Weights,
   allowances: Allowances,
   priority: Priority,
+  limit: Places?,
 ) -> Option {
   claim result.scheme.weights == weights
     and result.scheme.allowances == allowances
     and result.cost == cost_of(result.scheme, records, priority)
+  claim result.fits == places.fits(result.scheme, records, limit)
+  claim result.fits or result.scheme.bar == 100
   claim every bar: Score {
-    result.cost <= cost_of(Scheme { weights, bar, allowances }, records, priority)
+    other = Scheme { weights, bar, allowances }
+    if places.fits(other, records, limit) {
+      result.fits and result.cost <= cost_of(other, records, priority)
+    }
   }
 
   curve = mistakes.at_each_bar(records, weights, allowances)
+  lowest = places.lowest_bar_that_fits(records, weights, allowances, limit)
+  first = lowest else 100
   var best = Option {
-    scheme: Scheme { weights, bar: 0, allowances },
-    cost: cost(curve[0], priority),
+    scheme: Scheme { weights, bar: first, allowances },
+    cost: cost(curve[first], priority),
+    fits: lowest is not none,
   }
 
-  for bar in 1..=100 {
+  for bar in first + 1..=100 {
     invariant best.scheme.weights == weights and best.cost == cost(curve[best.scheme.bar], priority)
-    invariant every lower in 0..bar { best.cost <= cost(curve[lower], priority) }
+    invariant every lower in first..bar { best.cost <= cost(curve[lower], priority) }
 
     option = Option {
       scheme: Scheme { weights, bar, allowances },
       cost: cost(curve[bar], priority),
+      fits: true,
     }
 
     if option.beats(best) { best = option }

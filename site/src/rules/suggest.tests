@@ -1,6 +1,7 @@
 import ./allowances { no_allowances }
 import ./record { Outcome, Scores }
-import ./samples { even, flat }
+import ./samples { even, flat, weights_cut_at }
+import ./scheme { Percent }
 
 // Everything but the design score points the wrong way.
 fn told_by_design(design: Score, outcome: Outcome) -> Record {
@@ -24,16 +25,16 @@ test "with nothing known, the suggestion is to change nothing" {
 
 test "the bar moves away from the worse mistake" {
   records = [flat(40, :good), flat(70, :weak), flat(80, :good)]
-  expect best_bar(records, even, no_allowances, :keep_good)
-    == Option { scheme: Scheme { weights: even, bar: 40 }, cost: 1 }
-  expect best_bar(records, even, no_allowances, :stop_weak)
-    == Option { scheme: Scheme { weights: even, bar: 71 }, cost: 1 }
+  expect best_bar(records, even, no_allowances, :keep_good, none)
+    == Option { scheme: Scheme { weights: even, bar: 40 }, cost: 1, fits: true }
+  expect best_bar(records, even, no_allowances, :stop_weak, none)
+    == Option { scheme: Scheme { weights: even, bar: 71 }, cost: 1, fits: true }
 }
 
 test "candidates with no known outcome don't move the suggestion" (records: List<Record>) {
   known = records.filter(record => record.outcome != :unknown)
-  expect best_bar(records, even, no_allowances, :balanced)
-    == best_bar(known, even, no_allowances, :balanced)
+  expect best_bar(records, even, no_allowances, :balanced, none)
+    == best_bar(known, even, no_allowances, :balanced, none)
 }
 
 test "of the schemes that make no mistake, the suggestion is the nearest to today's" {
@@ -49,8 +50,55 @@ test "the suggestion and the best bar go by the allowances, and keep them" {
   records = [flat(40, :good, question_set: :log_parser), flat(45, :weak)]
   allowances = Allowances.filled_by((set, _) => if set == :log_parser { 10 } else { 0 })
   expect best_scheme(records, allowances, :balanced) == Scheme { ..today, bar: 50, allowances }
-  expect best_bar(records, even, allowances, :balanced)
-    == Option { scheme: Scheme { weights: even, bar: 50, allowances }, cost: 0 }
+  expect best_bar(records, even, allowances, :balanced, none)
+    == Option { scheme: Scheme { weights: even, bar: 50, allowances }, cost: 0, fits: true }
+}
+
+test "the best bar leaves room for those with no known outcome, and is 100 if no bar fits" {
+  records = [flat(40, :good), flat(50, :unknown), flat(60, :good), flat(100, :unknown)]
+  for (limit, bar, cost, fits) in [
+    (1000, 40, 0, true),
+    (999, 58, 1, true),
+    (499, 61, 2, true),
+    (250, 61, 2, true),
+    (249, 100, 2, false),
+  ] {
+    expect best_bar(records, even, no_allowances, :balanced, limit)
+      == Option { scheme: Scheme { weights: even, bar }, cost, fits }
+  }
+}
+
+// The ticket's rule, slowly. Of schemes that are level in every way, the first wins.
+fn slowly_choose(
+  offered: [Scheme],
+  records: [Record],
+  priority: Priority,
+  limit: Places?,
+) -> Scheme {
+  fitting = offered.filter(scheme => {
+    share = F64(1000 * records.count(r => scheme.passes(r))) / F64(max(records.size, 1))
+    share.round() <= F64(limit else 1000)
+  })
+
+  allowed = if fitting.is_empty() { offered.filter(scheme => scheme.bar == 100) } else { fitting }
+  allowed.min_by(scheme => {
+    lost = records.count(r => r.outcome == :good and not scheme.passes(r))
+    let_in = records.count(r => r.outcome == :weak and scheme.passes(r))
+    (priority.cost(lost, let_in), distance_from_today(scheme))
+  }) else panic("bar 100 is always on offer")
+}
+
+test "the best bar is the one that trying them all finds" (
+  records: List<Record>,
+  cuts: (Percent, Percent, Percent),
+  allowances: Allowances,
+  priority: Priority,
+  limit: Places?,
+) {
+  weights = weights_cut_at(cuts)
+  offered = List.filled_by(101, bar => Scheme { weights, bar, allowances })
+  expect best_bar(records, weights, allowances, priority, limit).scheme
+    == slowly_choose(offered, records, priority, limit)
 }
 
 // There are 23 choose 3 ways to share 20 steps among four parts.

@@ -81,7 +81,7 @@ task offer_undo {
 pub view BestBar() {
   live weights = desk.draft.weights
   live best =
-    suggest.best_bar(archive.history.open, @weights, desk.allowances, desk.priority).scheme.bar
+    suggest.best_bar(archive.history.open, @weights, desk.allowances, desk.priority, desk.limit).scheme.bar
 
   <button
     id="best-bar"

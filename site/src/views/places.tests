@@ -1,8 +1,10 @@
 // The field for places in advice.stet, and what goes by it.
 import test_tabs { BrowserTab, css, open_tab, wait }
 import ../by_hand { todays_weights }
-import ../reading { expect_plot, weights_shown }
-import ../tuning { limit_places }
+import ../reading { expect_plot }
+import ../rules/invent
+import ../rules/record { QuestionSet }
+import ../tuning { allow, limit_places }
 
 with test_tabs
 
@@ -69,6 +71,28 @@ test "a tab keeps its own places over a reload, and a damaged number is no limit
   first.store(:session, "places", "0")
   first.reload()
   expect first.value("Places") == "" and line(first) == ""
+}
+
+test "the best bar is the best of those that fit" {
+  tab = open_tab("/")
+  for (typed, bar) in [("300", 61), ("400", 58), ("500", 55), ("700", 50)] {
+    limit_places(tab, typed)
+    tab.click("Best bar for these weights: {bar}")
+    expect_plot(tab, todays_weights, bar)
+    expect not line(tab).contains("over")
+  }
+}
+
+test "if no bar fits, the best is 100, where the scheme is still over" {
+  tab = open_tab("/")
+  tab.type("Coding weight", "100")
+  for set in QuestionSet.all { allow(tab, set, :coding, "20") }
+  limit_places(tab, "50")
+  tab.click("Best bar for these weights: 100")
+  filled = (F64(invent.history(1).open.count(r => r.scores.coding >= 80)) / 0.6).round()
+  expect tab.value("Passing bar") == "100"
+  expect line(tab)
+    == "Fills about {filled.to_fixed(0)} of 50 places, {(filled - 50.0).to_fixed(0)} over"
 }
 
 test "the left column fits a 1366 by 768 screen, and the line about places moves no button" {
