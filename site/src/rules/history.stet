@@ -4,10 +4,11 @@ import ./allowances { Allowances }
 import ./comparison { Comparison }
 import ./dots { Dot }
 import ./logbook { Entry, Logbook }
+import ./places { Places }
 import ./priority { Priority }
 import ./question_sets { Passes }
 import ./record { Record }
-import ./scheme { Scheme, today }
+import ./scheme { Scheme, Weights, today }
 import ./suggest
 import ./tally
 
@@ -26,21 +27,41 @@ pub fn History.sealed_count(self) -> Size {
   @sealed.size
 }
 
-pub fn History.suggestion(self, allowances: Allowances, priority: Priority) -> Scheme {
-  claim result.allowances == allowances
+pub fn History.suggestion(
+  self,
+  allowances: Allowances,
+  priority: Priority,
+  limit: Places?,
+) -> Scheme {
+  spec cost = suggest.cost_of(result, @open, priority)
+  spec fits = places.fits(result, @open, limit)
+  claim result.allowances == allowances and suggest.is_in_steps(result.weights)
 
-  // No scheme with these allowances, whose weights are in steps, does better on the open records.
+  // If any scheme with these allowances, whose weights are in steps, fits the places, then this one
+  // does, and that one does no better on the open records.
   claim every other: Scheme {
-    if other.allowances == allowances and suggest.is_in_steps(other.weights) {
-      suggest.cost_of(result, @open, priority) <= suggest.cost_of(other, @open, priority)
+    if other.allowances == allowances
+        and suggest.is_in_steps(other.weights)
+        and places.fits(other, @open, limit) {
+      fits and cost <= suggest.cost_of(other, @open, priority)
     }
   }
 
-  // So she's never told to take a scheme that does worse there than today's would with them.
-  claim suggest.cost_of(result, @open, priority)
-    <= suggest.cost_of(Scheme { ..today, allowances }, @open, priority)
+  // If none fits, it's the best of those with bar 100.
+  claim fits or result.bar == 100
+  claim fits or every weights: Weights {
+    if suggest.is_in_steps(weights) {
+      cost <= suggest.cost_of(Scheme { weights, bar: 100, allowances }, @open, priority)
+    }
+  }
 
-  suggest.best_scheme(@open, allowances, priority)
+  // So she's never told to take a scheme that does worse there than today's would with them, unless
+  // today's would be over the places.
+  claim if places.fits(Scheme { ..today, allowances }, @open, limit) {
+    cost <= suggest.cost_of(Scheme { ..today, allowances }, @open, priority)
+  }
+
+  suggest.best_scheme(@open, allowances, priority, limit)
 }
 
 // Swap the sealed records for any others at all, and the suggestion is the same.
@@ -49,9 +70,10 @@ pub proof fn sealed_records_never_influence_a_suggestion(
   b: History,
   allowances: Allowances,
   priority: Priority,
+  limit: Places?,
 ) {
   require identical(a.open, b.open)
-  claim a.suggestion(allowances, priority) == b.suggestion(allowances, priority)
+  claim a.suggestion(allowances, priority, limit) == b.suggestion(allowances, priority, limit)
 }
 
 // How a saved scheme did on the records that it was tuned to, and on those that it wasn't.

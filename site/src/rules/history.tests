@@ -47,7 +47,12 @@ test "saving a scheme again, under any name, isn't another look" {
 
 test "a crowd of sealed records that disagree doesn't move the suggestion" {
   history = History([flat(30, :good), flat(29, :weak)], List.filled(50, flat(70, :weak)))
-  expect history.suggestion(no_allowances, :balanced).bar == 30
+  expect history.suggestion(no_allowances, :balanced, none).bar == 30
+}
+
+test "nor do sealed records take up any of its places" {
+  history = History([flat(30, :good), flat(29, :weak)], List.filled(50, flat(70, :weak)))
+  expect history.suggestion(no_allowances, :balanced, 500).bar == 30
 }
 
 // The page tests work out the sealed figures for themselves. The page can't call this.

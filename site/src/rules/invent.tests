@@ -17,7 +17,7 @@ test "a history has plenty of every kind of record" (number: Int) {
 
 test "the suggestion comes close to what clients really reward" {
   number = each(1..=5)
-  suggested = history(number).suggestion(no_allowances, :balanced).weights
+  suggested = history(number).suggestion(no_allowances, :balanced, none).weights
   rewarded = rewarded_in(number)
   expect Part.all.all(part => (suggested.of(part) - rewarded.of(part)).abs() <= 20)
 }

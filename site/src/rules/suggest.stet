@@ -1,5 +1,6 @@
 // Finds the scheme whose mistakes cost least on the records that it's given, by trying them all.
-// The allowances are given, and only the weights and the bar are chosen.
+// The allowances are given, and only the weights and the bar are chosen. The choice is among the
+// schemes that fit the places, or if none does, among those with bar 100.
 import ./allowances { Allowances }
 import ./mistakes { Mistakes }
 import ./places { Places }
@@ -22,28 +23,50 @@ pub spec fn is_in_steps(weights: Weights) -> Bool {
   weights.coding % 5 == 0 and weights.debugging % 5 == 0 and weights.design % 5 == 0
 }
 
-pub fn best_scheme(records: [Record], allowances: Allowances, priority: Priority) -> Scheme {
-  claim result.allowances == allowances
+pub fn best_scheme(
+  records: [Record],
+  allowances: Allowances,
+  priority: Priority,
+  limit: Places?,
+) -> Scheme {
+  claim result.allowances == allowances and is_in_steps(result.weights)
+  claim places.fits(result, records, limit) or result.bar == 100
   claim every weights: Weights, bar: Score {
     if is_in_steps(weights) {
-      cost_of(result, records, priority)
-        <= cost_of(Scheme { weights, bar, allowances }, records, priority)
+      is_as_good(result, Scheme { weights, bar, allowances }, records, priority, limit)
     }
   }
 
-  var best = best_bar(records, today.weights, allowances, priority, none)
+  var best = best_bar(records, today.weights, allowances, priority, limit)
   choices = weights_in_steps()
   for index, weights in choices {
     invariant best.cost == cost_of(best.scheme, records, priority)
+    invariant best.fits == places.fits(best.scheme, records, limit)
     invariant every tried in choices[..index], bar: Score {
-      best.cost <= cost_of(Scheme { weights: tried, bar, allowances }, records, priority)
+      is_as_good(best.scheme, Scheme { weights: tried, bar, allowances }, records, priority, limit)
     }
 
-    option = best_bar(records, weights, allowances, priority, none)
+    option = best_bar(records, weights, allowances, priority, limit)
     if option.beats(best) { best = option }
   }
 
   best.scheme
+}
+
+// Fitting comes before cost, and a scheme that doesn't fit is in the running only with bar 100.
+spec fn is_as_good(
+  chosen: Scheme,
+  other: Scheme,
+  records: [Record],
+  priority: Priority,
+  limit: Places?,
+) -> Bool {
+  costs_no_more = cost_of(chosen, records, priority) <= cost_of(other, records, priority)
+  if places.fits(other, records, limit) {
+    places.fits(chosen, records, limit) and costs_no_more
+  } else {
+    places.fits(chosen, records, limit) or other.bar < 100 or costs_no_more
+  }
 }
 
 pub fn best_bar(
@@ -96,6 +119,7 @@ fn cost(made: Mistakes, priority: Priority) -> Int {
 
 // A tie goes to the scheme that asks the service to change less.
 fn Option.beats(self, other: Option) -> Bool {
+  if @fits != other.fits { return @fits }
   if @cost != other.cost { return @cost < other.cost }
   distance_from_today(@scheme) < distance_from_today(other.scheme)
 }
@@ -106,9 +130,7 @@ fn distance_from_today(scheme: Scheme) -> Int {
 }
 
 fn weights_in_steps() -> List<Weights> {
-  claim every weights: Weights {
-    if is_in_steps(weights) { result.has(weights) }
-  }
+  claim every weights: Weights { is_in_steps(weights) == result.has(weights) }
 
   steps = 100 / step
   var all = List<Weights>()

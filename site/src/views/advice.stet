@@ -60,9 +60,22 @@ fn finish_places(typed: Str) {
 }
 
 fn apply_suggestion() {
-  suggested = archive.history.suggestion(desk.allowances, desk.priority)
-  if suggested == desk.draft { return toasts.show("That's the suggested scheme already.") }
+  suggested = archive.history.suggestion(desk.allowances, desk.priority, desk.limit)
+  if suggested == desk.draft {
+    return toasts.show("That's the suggested scheme already{chosen_among()}.")
+  }
+
   desk.take_suggestion(suggested)
+}
+
+// How a notice about the suggestion that's on the sliders ends.
+fn chosen_among() -> Text {
+  limit = desk.limit else return ""
+  if places.fits(desk.draft, archive.history.open, limit) {
+    ", among schemes that fit {words.places(limit)}"
+  } else {
+    ", among schemes with bar 100, since none fits {words.places(limit)}"
+  }
 }
 
 // Stopping this takes its toast away.
@@ -74,14 +87,15 @@ task offer_undo {
   claim never uses Sliders.load
 
   proviso = if desk.allowances == no_allowances { "" } else { " with your allowances" }
-  notice = "This is the best fit to the open records{proviso}, in steps of {suggest.step}%."
+  notice = "This is the best fit to the open records{proviso}, in steps of {suggest.step}%{chosen_among()}."
   if await toasts.show_with_button(notice, "Undo") { desk.undo() }
 }
 
 pub view BestBar() {
   live weights = desk.draft.weights
-  live best =
-    suggest.best_bar(archive.history.open, @weights, desk.allowances, desk.priority, desk.limit).scheme.bar
+  live best = suggest.best_bar(
+    archive.history.open, @weights, desk.allowances, desk.priority, desk.limit,
+  ).scheme.bar
 
   <button
     id="best-bar"

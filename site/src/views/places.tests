@@ -1,14 +1,26 @@
 // The field for places in advice.stet, and what goes by it.
 import test_tabs { BrowserTab, css, open_tab, wait }
-import ../by_hand { todays_weights }
-import ../reading { expect_plot }
+import ../by_hand { evened, todays_weights }
+import ../reading { allowances_shown, expect_plot, weights_shown }
 import ../rules/invent
-import ../rules/record { QuestionSet }
+import ../rules/record { Part, QuestionSet }
 import ../tuning { allow, limit_places }
 
 with test_tabs
 
 fn line(tab: BrowserTab) -> Text { tab.texts(css("#places-filled")).join("") }
+
+fn six_counts(tab: BrowserTab) -> Text { tab.texts(css("#plot .count b")).join(" ") }
+
+fn sliders(tab: BrowserTab) -> Text {
+  "{weights_shown(tab).map(weight => "{weight}").join("/")} and bar {tab.value("Passing bar")}"
+}
+
+// By key, since a pile of toasts can cover a button.
+fn suggested(tab: BrowserTab) -> Text {
+  tab.press_in("Suggest a scheme", "enter")
+  sliders(tab)
+}
 
 test "the line follows the sliders and the allowances, and is there only while there's a limit" {
   tab = open_tab("/")
@@ -93,6 +105,117 @@ test "if no bar fits, the best is 100, where the scheme is still over" {
   expect tab.value("Passing bar") == "100"
   expect line(tab)
     == "Fills about {filled.to_fixed(0)} of 50 places, {(filled - 50.0).to_fixed(0)} over"
+}
+
+const notice = "This is the best fit to the open records"
+
+test "a suggestion keeps within the places and says so, and is as before with no limit" {
+  tab = open_tab("/")
+  limit_places(tab, "450")
+  expect sliders(tab) == "50/10/15/25 and bar 58"
+  expect suggested(tab) == "20/45/25/10 and bar 56" and six_counts(tab) == "41 163 145 20 149 82"
+  expect line(tab) == "Fills about 442 of 450 places"
+  expect tab.is_visible("{notice}, in steps of 5%, among schemes that fit 450 places.")
+
+  limit_places(tab, "")
+  expect line(tab) == "" and suggested(tab) == "15/40/35/10 and bar 55"
+  expect tab.is_visible("{notice}, in steps of 5%.")
+
+  limit_places(tab, "1000")
+  expect suggested(tab) == "15/40/35/10 and bar 55"
+  expect tab.is_visible("That's the suggested scheme already, among schemes that fit 1,000 places.")
+}
+
+test "a suggestion may fill every place, and its Undo and its notice outlast a change to them" {
+  tab = open_tab("/")
+  tab.click("Even out the sets")
+  limit_places(tab, "350")
+  expect suggested(tab) == "25/50/25/0 and bar 59" and allowances_shown(tab) == evened
+  expect line(tab) == "Fills about 350 of 350 places"
+
+  limit_places(tab, "349")
+  expect line(tab) == "Fills about 350 of 349 places, 1 over"
+  expect six_counts(tab) == "63 141 157 8 170 61"
+  expect tab.is_visible(
+    "{notice} with your allowances, in steps of 5%, among schemes that fit 350 places."
+  )
+
+  tab.click("Undo")
+  expect sliders(tab) == "50/10/15/25 and bar 58" and tab.value("Places") == "349"
+}
+
+test "a suggestion within the places follows which mistake is worse" {
+  tab = open_tab("/")
+  tab.click("Even out the sets")
+  tab.type("Which mistake is worse?", "Losing a good one is twice as bad")
+  expect suggested(tab) == "5/55/30/10 and bar 53"
+  limit_places(tab, "500")
+  expect suggested(tab) == "20/45/20/15 and bar 55"
+}
+
+test "if no scheme fits, the suggestion has bar 100, and its notice says why" {
+  set_time_limit(120s)
+  tab = open_tab("/")
+
+  // History 2 has someone with 80 or more in every part, whom these allowances pass at any bar.
+  tab.click("New history")
+  for set in QuestionSet.all {
+    for part in Part.all { allow(tab, set, part, "20") }
+  }
+
+  limit_places(tab, "1")
+  expect suggested(tab).ends_with("bar 100") and line(tab).ends_with(" over")
+  expect tab.is_visible(
+    "{notice} with your allowances, in steps of 5%, among schemes with bar 100, since none fits 1 place."
+  )
+}
+
+test "a scheme that's over can be saved, and the places are no part of it" {
+  tab = open_tab("/")
+  limit_places(tab, "450")
+  tab.click("Suggest a scheme")
+  limit_places(tab, "300")
+  expect line(tab) == "Fills about 442 of 300 places, 142 over"
+  for step in ["Save and reveal", "Back to tuning"] { tab.click(step) }
+  listed = tab.texts(css("#logbook"))
+  expect tab.texts(css("#logbook .badge")) == ["Better"]
+
+  limit_places(tab, "500")
+  expect tab.is_visible("Saved. See how it did") and tab.is_visible("1 look at the sealed records.")
+  expect tab.texts(css("#logbook")) == listed
+  for step in ["Back to today's", "Load look 1"] {
+    tab.press_in(step, "enter")
+    expect tab.value("Places") == "500"
+  }
+
+  tab.reload()
+  expect tab.value("Places") == "500" and line(tab) == "Fills about 442 of 500 places"
+}
+
+test "a new history leaves the places alone" {
+  tab = open_tab("/")
+  limit_places(tab, "400")
+  tab.click("New history")
+  expect tab.value("Places") == "400" and suggested(tab) == "10/0/50/40 and bar 59"
+  limit_places(tab, "")
+  expect suggested(tab) == "15/5/40/40 and bar 58"
+}
+
+test "a press that finishes an entry gets advice within the new places" {
+  set_time_limit(120s)
+  tab = open_tab("/")
+  tab.resize(1366, 768)
+  for (typed, button, expected) in [
+    ("300", css("#best-bar"), "50/10/15/25 and bar 61"),
+    ("450", "Suggest a scheme", "20/45/25/10 and bar 56"),
+  ] {
+    tab.type("Places", typed)
+    tab.point_at(button, 20.0, 2.0)
+    tab.pointer_down()
+    wait(100ms)
+    tab.pointer_up()
+    expect sliders(tab) == expected
+  }
 }
 
 test "the left column fits a 1366 by 768 screen, and the line about places moves no button" {
