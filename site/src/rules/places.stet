@@ -29,8 +29,25 @@ fn scale_up(passed: Int, total: Size) -> Int {
 }
 
 pub fn fits(scheme: Scheme, records: [Record], limit: Places?) -> Bool {
+  // A scheme that fits never passes so many, of any outcome, that their share of 1,000 is half a
+  // place too much. And no other is ruled out.
+  spec passed = records.count(r => scheme.passes(r))
+  claim result
+    == (limit is none
+      or records.is_empty()
+      or 2 * 1000 * passed < (2 * (limit else 0) + 1) * records.size)
+
   most = limit else return true
   filled(scheme, records) <= most
+}
+
+pub proof fn a_place_for_everyone_is_no_limit(scheme: Scheme, records: [Record]) {
+  claim fits(scheme, records, 1000)
+}
+
+pub proof fn raising_the_bar_fills_no_more(scheme: Scheme, higher: Score, records: [Record]) {
+  require scheme.bar <= higher
+  claim filled(Scheme { ..scheme, bar: higher }, records) <= filled(scheme, records)
 }
 
 // Every higher bar fits too. It's none if even 100 doesn't. The search for a suggestion asks this
@@ -47,11 +64,32 @@ pub fn lowest_bar_that_fits(
 
   most = limit else return 0
   var at_score = List.filled(101, 0)
-  for record in records { at_score[weights.highest_bar_passed(record, allowances)] += 1 }
+  for record in records {
+    at_score[weights.highest_bar_passed(record, allowances)] += 1
+  }
+
+  prove every score: Score {
+    at_score[score] == records.count(r => weights.highest_bar_passed(r, allowances) == score)
+  }
 
   var passed: Int = records.size
   for bar in 0..=100 {
-    if scale_up(passed, records.size) <= most { return bar }
+    invariant passed == records.count(r => weights.highest_bar_passed(r, allowances) >= bar)
+    invariant every lower in 0..bar {
+      not fits(Scheme { weights, bar: lower, allowances }, records, limit)
+    }
+
+    prove passed == records.count(r => Scheme { weights, bar, allowances }.passes(r))
+    if scale_up(passed, records.size) <= most {
+      prove every higher in bar..=100 {
+        fits(Scheme { weights, bar: higher, allowances }, records, limit)
+      } by {
+        raising_the_bar_fills_no_more(Scheme { weights, bar, allowances }, higher, records)
+      }
+
+      return bar
+    }
+
     passed -= at_score[bar]
   }
 

@@ -130,7 +130,11 @@ fn distance_from_today(scheme: Scheme) -> Int {
 }
 
 fn weights_in_steps() -> List<Weights> {
-  claim every weights: Weights { is_in_steps(weights) == result.has(weights) }
+  claim every weights: Weights {
+    if is_in_steps(weights) { result.has(weights) }
+  }
+
+  claim every weights in result { is_in_steps(weights) }
 
   steps = 100 / step
   var all = List<Weights>()
@@ -138,6 +142,7 @@ fn weights_in_steps() -> List<Weights> {
     for debugging in 0..=steps - coding {
       for design in 0..=steps - coding - debugging {
         invariant has_those_before(all, coding, debugging, design)
+        invariant every weights in all { is_in_steps(weights) }
 
         all.push(Weights {
           coding: coding * step,
