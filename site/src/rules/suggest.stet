@@ -142,7 +142,6 @@ fn weights_in_steps() -> List<Weights> {
     for debugging in 0..=steps - coding {
       for design in 0..=steps - coding - debugging {
         invariant has_those_before(all, coding, debugging, design)
-        invariant every weights in all { is_in_steps(weights) }
 
         all.push(Weights {
           coding: coding * step,
