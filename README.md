@@ -73,10 +73,12 @@ These hold for all records and schemes. The files are in site/src/rules/ unless 
 | A candidate with no known outcome is never counted as a right or a wrong decision, and never moves a verdict. The right ones are exactly the good who pass and the weak who don't. | tally.stet, comparison.stet |
 | The mistakes worked out for each bar are the ones that the bar really makes. | mistakes.stet |
 | A question set's row has the passes and both mistakes of just those who took it. The sets' mistakes add up to the whole's. | question_sets.stet, ../views/set_table.stet |
-| Sealed records never influence a suggestion: two histories with the same open records get the same one, for the same allowances and priority. | history.stet |
+| Sealed records never influence a suggestion: two histories with the same open records get the same one, for the same allowances, priority and places. | history.stet |
 | *Suggest a scheme* hands the sliders nothing but such a suggestion, and it's undone only when Undo is pressed. That they then show it is only tested. | ../app.stet, sliders.stet, ../views/advice.stet |
 | Undo puts back the weights, the bar, the allowances and the holds from just before the latest suggestion. After any change to those, or a load, it has nothing to put back until the next suggestion. That each control goes by this rule, and that the button then goes, is only tested. | sliders.stet |
-| A suggestion keeps the allowances that it's given. No scheme with those, and weights in steps of 5%, has mistakes that cost less on the open records. No bar costs less than the "best bar" for its weights and allowances. | history.stet, suggest.stet |
+| The places that a scheme fills are the share of the records that it passes, whatever their outcome, times 1,000 and to the nearest whole number. It fits exactly when that's no more than the places. Every scheme fits 1,000 places or no limit, and raising the bar never fills more. | places.stet |
+| A suggestion keeps the allowances that it's given, and has weights in steps of 5%. If any such scheme fits the places, the suggestion fits, and none that fits has mistakes that cost less on the open records. If none fits, it has bar 100, and none with that bar costs less. | history.stet, suggest.stet |
+| If any bar fits the places, with the given weights and allowances, the "best bar" fits, and none that fits costs less. Otherwise it's 100. | suggest.stet |
 | A mistake that's called twice as bad costs twice as much. | priority.stet |
 | A verdict is better or worse exactly when the cost of the mistakes falls or rises from today's by at least two standard deviations, which takes at least four changed decisions. It's "the same" exactly when no known candidate's decision changes, and otherwise too close. | comparison.stet |
 | The two costs that go with a verdict are the ones that it's judged by: the scheme's mistakes and today's, weighed by the same priority. | comparison.stet |
@@ -94,8 +96,8 @@ The page doesn't build if it breaks the limits in package.stet, or a `never uses
 - **The seal holds until a scheme is saved.** Once invent.stet has made the sealed records, only
   history.stet can read them, and only results.stet can learn more of them than their number. Only
   archive.stet can make a logbook, and only the Save form can have a scheme added to one.
-- **No tuning control can reach storage,** except to hand session.stet the draft or the priority.
-  Only that file and archive.stet can use it.
+- **No tuning control can reach storage,** except to hand session.stet the draft, the priority or the
+  places. Only that file and archive.stet can use it.
 - **No suggestion, best bar, hint, mean or evening out can read a sealed result.** Only the result's dialog and the table
   of saved schemes can. Neither can read or move the sliders, apart from drawing a Load button.
 
@@ -107,12 +109,12 @@ results.stet, archive.stet, session.stet or invent.stet, or to package.stet.
 ### Checked as it runs
 
 Saved weights that don't add up to 100, or a saved allowance that's out of range, are refused when
-they're loaded.
+they're loaded. Stored places that are out of range give way to no limit.
 
 ### Only tested
 
 - All that the page draws, does and saves, beyond the above. That includes handing each rule the right
-  records, scheme and priority, and passing the stored logbook in results.stet.
+  records, scheme, priority and places, and passing the stored logbook in results.stet.
   The page tests read the figures and drawings back, and compare them with arithmetic of their own.
   They also check that tuning reveals nothing, that no advice changes after a look, and that a save
   that the browser refuses reveals nothing. One tries each tuning control, and checks that the stored
@@ -121,6 +123,9 @@ they're loaded.
   what's left, and how high a dot is stacked.
 - Reading a typed allowance, the note on hard and easy parts, and counting and listing the allowances
   in use. That a scheme saved before there were allowances still opens.
+- Reading the typed places, the line about them, how many a scheme is over, and the notices. That
+  changing them leaves the sliders, Undo, the counts and the saved schemes alone, though no rule that
+  decides a pass, a count or a verdict takes them. That a blank breaks ties as before.
 - The made-up records, and that none is both open and sealed.
 
 ## What was decided where the brief is silent
@@ -154,11 +159,13 @@ they're loaded.
 - An allowance is typed as digits, with or without a sign, so "5.0" is refused. A press elsewhere
   finishes the entry first. If that makes the scheme a new one, a press on *Saved. See how it did*
   does nothing more, so that it can't take a look.
+- The places are typed as digits too, so "1,000" is refused. If they change while a suggestion's
+  notice is up, it goes on naming those that the suggestion was made for.
 - The note gives the whole gap by which a part is hard or easy, even if that's more than an allowance
   can make up. The table of people gives an allowance in full even where the sum stops at 0 or 100,
   and sorts by the mark alone.
 - The history and its saved schemes are kept in the browser and shared by its tabs, so a new history
-  in one tab changes the records in all. Each tab has its own sliders and allowances,
+  in one tab changes the records in all. Each tab has its own sliders, allowances and places,
   which another tab's new history leaves alone.
   An open result stays as it is, whatever another tab saves, and closes only when its look is gone.
   If another tab changes the saved schemes while *New history* is asking, a yes erases nothing.
@@ -168,7 +175,7 @@ they're loaded.
 
 site/src/rules/ has no state or views. archive.stet holds the history and the saved schemes,
 results.stet how those did on the sealed records, desk.stet the scheme that's being tuned, and
-session.stet what a tab keeps of that over a reload. views/ draws them.
+session.stet what a tab keeps over a reload. views/ draws them.
 
 The tables are Stet's extra/data_table, and the dialogs, toasts, tooltips, icons and look are Stet's
 too. The charts are SVG, since this kit has no part for them. widgets/range_slider was left because
