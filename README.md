@@ -60,34 +60,45 @@ pages are experimental, and it has only been tried in Chromium.
 
 ### Proved
 
-These hold for all records and schemes. The files are in site/src/rules/ unless a path is given.
+These hold for all records and schemes. What's proved is how each answer is worked out. That the page
+asks with the right records and settings, and then shows and stores the answer, is only tested.
 
-| Rule | Where |
+The files are in site/src/rules/ unless a path is given. The claims in app.stet assume that pages
+behave as Stet's experimental model of them says.
+
+| Who passes | Where |
 |-|-|
-| The weighted score is each part's mark, plus its set's allowance and kept within 0 to 100, times its own weight, added up. A candidate passes exactly when that's on or above the bar, and a part with no weight decides nothing. | scheme.stet, allowances.stet |
+| Each mark gets its set's allowance, is kept within 0 to 100, and counts by its part's weight. A candidate passes exactly when the total is on or above the bar. A part with no weight decides nothing. | scheme.stet, allowances.stet |
 | Raising the bar never passes anyone new, and scoring higher in the same set never fails anyone. | scheme.stet |
 | An allowance changes nothing for anyone who took another set, and raising one never fails anyone. With all at 0, as in today's scheme, the marks alone decide. | scheme.stet, allowances.stet |
-| A set's mean is that of just those who took it, to the nearest point with halves up. Evening out gives the allowances described above. Going by mean plus allowance, it never adds to one set's lead over another in a part, nor leaves the leader 6 or more behind. | evening.stet |
-| Evening out goes by the sets and marks of the records that it's given, and nothing else. That it's given the open ones is only tested, though it can't be given the sealed ones (see below). | evening.stet |
-| Every record is in exactly one of the six outcome counts, and each count is what its name says. | tally.stet |
-| A candidate with no known outcome is never counted as a right or a wrong decision, and never moves a verdict. The right ones are exactly the good who pass and the weak who don't. | tally.stet, comparison.stet |
-| The mistakes worked out for each bar are the ones that the bar really makes. | mistakes.stet |
-| A question set's row has the passes and both mistakes of just those who took it. The sets' mistakes add up to the whole's. | question_sets.stet, ../views/set_table.stet |
-| Sealed records never influence a suggestion: two histories with the same open records get the same one, for the same allowances, priority and places. | history.stet |
-| *Suggest a scheme* hands the sliders nothing but such a suggestion, and it's undone only when Undo is pressed. That they then show it is only tested. | ../app.stet, sliders.stet, ../views/advice.stet |
-| Undo puts back the weights, the bar, the allowances and the holds from just before the latest suggestion. After any change to those, or a load, it has nothing to put back until the next suggestion. That each control goes by this rule, and that the button then goes, is only tested. | sliders.stet |
-| The places that a scheme fills are the share of the records that it passes, whatever their outcome, times 1,000 and to the nearest whole number. It fits exactly when that's no more than the places. Every scheme fits 1,000 places or no limit, and raising the bar never fills more. | places.stet |
-| A suggestion keeps the allowances that it's given, and has weights in steps of 5%. If any such scheme fits the places, the suggestion fits, and none that fits has mistakes that cost less on the open records. If none fits, it has bar 100, and none with that bar costs less. | history.stet, suggest.stet |
-| If any bar fits the places, with the given weights and allowances, the "best bar" fits, and none that fits costs less. Otherwise it's 100. | suggest.stet |
-| A mistake that's called twice as bad costs twice as much. | priority.stet |
-| A verdict is better or worse exactly when the cost of the mistakes falls or rises from today's by at least two standard deviations, which takes at least four changed decisions. It's "the same" exactly when no known candidate's decision changes, and otherwise too close. | comparison.stet |
-| The two costs that go with a verdict are the ones that it's judged by: the scheme's mistakes and today's, weighed by the same priority. | comparison.stet |
-| There's one sealed result for each saved scheme and no other. Its counts, verdict, dots and each set's passes come from the sealed records alone, under the allowances that it was saved with. Its verdict uses the priority that it was saved with. | history.stet, dots.stet, question_sets.stet |
-| A logbook starts empty, and none of its methods changes or removes an entry. | logbook.stet |
-| *New history* gives up saved schemes only after a yes. That it erases just those that it asked about is only tested. | ../app.stet |
 | Moving a weight never moves another that's held, and leaves four that add up to 100. | rebalance.stet |
 
-The claims in app.stet assume that pages behave as Stet's experimental model of them says.
+| Counts and question sets | Where |
+|-|-|
+| Every record is in exactly one of the six outcome counts, and each count is what its name says. | tally.stet |
+| A candidate with no known outcome is never counted as a right or a wrong decision, and never moves a verdict. The right decisions are exactly the good who pass and the weak who don't. | tally.stet, comparison.stet |
+| The mistakes worked out for each bar are the ones that the bar really makes. | mistakes.stet |
+| A set's passes, mistakes and means are of just those who took it. The sets' mistakes add up to the total. | question_sets.stet, evening.stet, ../views/set_table.stet |
+| Evening out gives the allowances described above, from the sets and marks alone and never the outcomes. It never widens one set's lead over another in a part, nor leaves the leader 6 or more points behind. | evening.stet |
+
+| Places and suggestions | Where |
+|-|-|
+| The places that a scheme fills are its pass rate on the open records times 1,000, to the nearest whole number. It *fits* exactly when that's no more than the places. **This is an estimate:** of all 1,000 candidates, a scheme that fits may pass more than there are places. | places.stet |
+| Every scheme fits 1,000 places or no limit, and raising the bar never fills more. | places.stet |
+| A scheme's *cost* is its number of mistakes, with one that's called twice as bad counting twice. | priority.stet, suggest.stet |
+| A suggestion keeps your allowances, and has weights in steps of 5%. If any such scheme fits, the suggestion fits, and none that fits costs less on the open records. If none fits, it has bar 100, and none with that bar costs less. | history.stet, suggest.stet |
+| If any bar fits with your weights and allowances, the best bar fits, and none that fits costs less on the open records. Otherwise it's 100. | suggest.stet |
+| Sealed records never influence a suggestion: swap them for any others, and it's the same. | history.stet |
+| *Suggest a scheme* gives the sliders nothing but that suggestion, and it's undone only when Undo is pressed. | ../app.stet, sliders.stet, ../views/advice.stet |
+| Undo puts back the weights, the bar, the allowances and the holds from just before the latest suggestion. Changing any of those, or loading a scheme, leaves it nothing to put back. | sliders.stet |
+
+| Saved schemes | Where |
+|-|-|
+| There's one sealed result for each saved scheme, and for no other. Its counts, verdict, dots and each set's passes come from the sealed records alone. It goes by the allowances, and the choice of worse mistake, that the scheme was saved with. | history.stet, dots.stet, question_sets.stet |
+| A verdict is better or worse exactly when the cost falls or rises from today's by at least two standard deviations, which takes at least four changed decisions. It's "the same" exactly when no decision changes for anyone with a known outcome, and otherwise too close. | comparison.stet |
+| The two costs that go with a verdict, yours and today's, are the ones that it's judged by. | comparison.stet |
+| Saving adds a scheme to the list unless it's there already, and never changes or removes an earlier one. | logbook.stet |
+| If *New history* finds saved schemes, it goes on only after a yes. That it finds them all, and erases no others, is only tested. | ../app.stet |
 
 ### Checked by the compiler
 
