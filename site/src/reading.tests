@@ -27,6 +27,10 @@ pub fn weights_shown(tab: BrowserTab) -> List<Int> {
   sliders.filter_map(value => value.to_int())
 }
 
+pub fn sliders(tab: BrowserTab) -> Text {
+  "{weights_shown(tab).map(weight => "{weight}").join("/")} and bar {tab.value("Passing bar")}"
+}
+
 pub fn allowances_shown(tab: BrowserTab) -> Allowances {
   var shown = no_allowances
   for set in QuestionSet.all {

@@ -1,7 +1,7 @@
 // The field for places in advice.stet, and what goes by it.
 import test_tabs { BrowserTab, css, open_tab, wait }
 import ../by_hand { evened, todays_weights }
-import ../reading { allowances_shown, expect_plot, weights_shown }
+import ../reading { allowances_shown, expect_plot, sliders }
 import ../rules/invent
 import ../rules/record { Part, QuestionSet }
 import ../tuning { allow, limit_places }
@@ -11,10 +11,6 @@ with test_tabs
 fn line(tab: BrowserTab) -> Text { tab.texts(css("#places-filled")).join("") }
 
 fn six_counts(tab: BrowserTab) -> Text { tab.texts(css("#plot .count b")).join(" ") }
-
-fn sliders(tab: BrowserTab) -> Text {
-  "{weights_shown(tab).map(weight => "{weight}").join("/")} and bar {tab.value("Passing bar")}"
-}
 
 // By key, since a pile of toasts can cover a button.
 fn suggested(tab: BrowserTab) -> Text {
