@@ -1,6 +1,8 @@
 // What counts as a press, and so as asking for a change.
 import test_tabs { BrowserTab, css, open_blank_tab }
 import ./reading { sliders }
+import ./rules/record { Part }
+import ./tuning { field_for }
 
 with test_tabs
 
@@ -15,16 +17,23 @@ fn open_phone() -> BrowserTab {
   tab
 }
 
+// This leaves room to swipe either way, clear of any notice.
+fn center(tab: BrowserTab, target: Str) {
+  tab.hover(target)
+  box = tab.bounding_box(target)
+  tab.scroll_by(target, 0.0, box.y + box.height / 2.0 - 350.0)
+}
+
 // Puts a finger a share of the way across the target, and takes it through points that are measured
 // from there. Returns whether the page scrolled.
 fn swipe(tab: BrowserTab, target: Str, across: F64, path: [(F64, F64)]) -> Bool {
+  center(tab, target)
   box = tab.bounding_box(target)
   (x, y) = (box.width * across, box.height / 2.0)
   tab.finger_down(target, x, y)
-  top = tab.bounding_box(target).y
   for (right, down) in path { tab.finger_move(target, x + right, y + down) }
   tab.finger_up()
-  tab.bounding_box(target).y != top
+  tab.bounding_box(target).y != box.y
 }
 
 test "a swipe up from a slider scrolls, and leaves a suggestion and its Undo" {
@@ -38,4 +47,63 @@ test "a swipe up from a slider scrolls, and leaves a suggestion and its Undo" {
 
   tab.tap("Undo")
   expect sliders(tab) == todays
+}
+
+// All that a finger can slide.
+fn slidable() -> List<Text> {
+  Part.all.map(part => "{part.label} weight") + ["Passing bar", css("#plot")]
+}
+
+// How a finger may stray before it goes up or down.
+const wobbles: List<List<(F64, F64)>> = [
+  [],
+  [(1.0, 0.0)],
+  [(-4.0, 1.0), (5.0, -2.0)],
+  [(10.0, 0.0)],
+]
+
+test "a scroll changes nothing, wherever it starts and however it wobbles" {
+  set_time_limit(120s)
+  wobble = wobbles[each(0..wobbles.size)]
+  tab = open_phone()
+  tab.tap("Suggest a scheme")
+
+  // A scroll mustn't finish this either.
+  tab.type(field_for(:ride_matcher, :coding), "9")
+  buttons: List<Text> = ["Back to today's", "Hold Design", "Save and reveal", "Even out the sets"]
+  for index, target in slidable() + buttons {
+    (across, down) = if index % 2 == 0 { (0.8, -60.0) } else { (0.15, 60.0) }
+    expect swipe(tab, target, across, wobble + [(wobble.last()?.0 else 0.0, down)])
+    expect sliders(tab) == suggested and tab.is_visible("Undo")
+    expect tab.is_visible("No allowances in use") and tab.stored(:local, "logbook") is none
+  }
+}
+
+test "a pinch changes nothing" {
+  set_time_limit(120s)
+  tab = open_phone()
+  tab.tap("Suggest a scheme")
+  for target in slidable() {
+    center(tab, target)
+    tab.finger_down(target, 140.0, 15.0)
+    tab.finger_down(target, 200.0, 15.0, finger: 2)
+    tab.finger_move(target, 60.0, 15.0)
+    for finger in [2, 1] { tab.finger_up(finger: finger) }
+    expect sliders(tab) == suggested and tab.is_visible("Undo")
+  }
+}
+
+test "a tap or a sideways drag moves a slider, even just after a scroll" {
+  set_time_limit(120s)
+  tab = open_phone()
+  for target in slidable() {
+    slider = if target == css("#plot") { "Passing bar" } else { target }
+    for (across, path, value) in [
+      (0.5, [(0.0, 0.0), (2.0, -3.0)], if slider == target { "50" } else { "51" }),
+      (0.5, [(-40.0, 4.0), (-190.0, -30.0)], "0"),
+    ] {
+      expect swipe(tab, target, 0.9, [(0.0, 0.0), (0.0, -40.0)])
+      expect not swipe(tab, target, across, path) and tab.value(slider) == value
+    }
+  }
 }
