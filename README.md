@@ -56,6 +56,12 @@ pages are experimental, and it has only been tried in Chromium.
   new look, and changes no decision, count or verdict. *Load*, *Back to today's* and *New history*
   leave them alone, and a tab keeps its own over a reload.
 
+## Presses
+
+- A scroll or a pinch changes nothing, wherever it starts. A finger moves a slider or the plot's bar
+  once it has gone over 16 px sideways, or when it lifts without having gone that far in any direction.
+  Going that far up or down first makes it a scroll.
+
 ## The rules it keeps
 
 ### Proved
@@ -164,8 +170,7 @@ they're loaded. Stored places that are out of range give way to no limit.
   loads a scheme, goes back to today's or starts a new history.
   A later suggestion that moves the sliders replaces it.
   Saving, choosing which mistake is worse, or being told that it's the suggested scheme already
-  doesn't withdraw it. Nor does a press or an entry that changes nothing, or a finger that scrolls
-  over the plot.
+  doesn't withdraw it. Nor does a press or an entry that changes nothing.
 - *Load*, *Back to today's*, *New history*, *Even out the sets* and *Clear allowances* have no Undo.
 - An allowance is typed as digits, with or without a sign, so "5.0" is refused. A press elsewhere
   finishes the entry first. If that makes the scheme a new one, a press on *Saved. See how it did*
@@ -186,7 +191,8 @@ they're loaded. Stored places that are out of range give way to no limit.
 
 site/src/rules/ has no state or views. archive.stet holds the history and the saved schemes,
 results.stet how those did on the sealed records, desk.stet the scheme that's being tuned, and
-session.stet what a tab keeps over a reload. views/ draws them.
+session.stet what a tab keeps over a reload. views/ draws them, and press.stet tells which presses
+are meant.
 
 The tables are Stet's extra/data_table, and the dialogs, toasts, tooltips, icons and look are Stet's
 too. The charts are SVG, since this kit has no part for them. widgets/range_slider was left because

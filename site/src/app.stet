@@ -3,6 +3,7 @@ import widgets/dialog
 import widgets/toasts
 import widgets/tooltips
 import ./archive
+import ./press
 import ./rules/history { History }
 import ./rules/logbook { Logbook }
 import ./rules/sliders { Sliders }
@@ -32,7 +33,7 @@ claim before Sliders.take_suggestion(_, scheme) { History.suggestion returned sc
 claim before Sliders.undo(_) { toasts.show_with_button returned true }
 
 view Page() {
-  <div class="page">
+  <div class="page" on.mount={press.listen()}>
     <Masthead/>
     <main>
       <Plot/>

@@ -2,9 +2,10 @@
 import icons { Icon }
 import ../archive
 import ../desk
+import ../press
 import ../rules/logbook { Entry }
 import ../rules/record { Part }
-import ../rules/scheme { today }
+import ../rules/scheme { Percent, today }
 import ../rules/signal
 import ./words
 
@@ -45,18 +46,14 @@ view WeightSlider(part: Part) {
     >
       <Icon name={if @is_held { icons.lock } else { icons.lock_open }}/>
     </button>
-    <div class="track" style.--today="{today.weights.of(part)}">
-      <input
-        id="weight-{part.name}"
-        aria-label="{part.label} weight"
-        type="range"
-        min="0"
-        max="100"
-        disabled={@is_held}
-        value={@weight}
-        on.input={desk.set_weight(part, value)}
-      />
-    </div>
+    <Track
+      id="weight-{part.name}"
+      aria-label="{part.label} weight"
+      disabled={@is_held}
+      notch={today.weights.of(part)}
+      setting={@weight}
+      on.slide={desk.set_weight(part, value)}
+    />
     if @lead is some(points) { <small>{words.lead(points)}</small> }
   </div>
 }
@@ -65,20 +62,44 @@ view BarSlider() {
   <div class="slider bar">
     <label for="bar">"Passing bar"</label>
     <span class="value">"{desk.draft.bar}"</span>
-    <div class="track" style.--today="{today.bar}">
-      <input
-        id="bar"
-        type="range"
-        min="0"
-        max="100"
-        value={desk.draft.bar}
-        on.input={desk.set_bar(value)}
-      />
-    </div>
+    <Track id="bar" notch={today.bar} setting={desk.draft.bar} on.slide={desk.set_bar(value)}/>
     <small id="pass-rate">
       "Passes {words.percent(desk.counts.passed(), desk.counts.total())} of candidates. "
       "Today passes {words.percent(desk.counts_today.passed(), desk.counts_today.total())}."
     </small>
+  </div>
+}
+
+// The browser moves a slider as soon as a finger lands on it, though that may be the start of a
+// scroll. So what a finger proposes is kept back until the press turns out to be meant.
+view Track(notch: Percent, setting: Percent, on.slide: Percent, ...input) {
+  var is_touched = false
+  var proposed: Percent? = none
+
+  fn follow() {
+    if @is_touched and not press.is_meant { return }
+    if @proposed.take() is some(wanted) { on.slide(wanted) }
+  }
+
+  fn let_go() { (@is_touched, @proposed) = (false, none) }
+
+  <div class="track" style.--today="{notch}">
+    <input
+      type="range"
+      min="0"
+      max="100"
+      value={setting}
+      on.input={
+        @proposed = value
+        follow()
+      }
+      on.pointermove={follow()}
+      on.pointerup={follow()}
+      on.touchstart={@is_touched = true}
+      on.touchend={let_go()}
+      on.touchcancel={let_go()}
+      ...
+    />
   </div>
 }
 

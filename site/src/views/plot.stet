@@ -1,6 +1,7 @@
 // What the draft scheme does to the open records.
 import ../archive
 import ../desk
+import ../press
 import ../rules/dots
 import ../rules/record { Score }
 import ./advice { BestBar }
@@ -26,9 +27,7 @@ pub view Plot() {
   </section>
 }
 
-// A finger may only be starting to scroll, which mustn't move the bar and so withdraw Undo.
-// `undecided_from` is where it landed, until it has gone further sideways than up or down.
-data Drag { pointer: Int, bar_before: Score, undecided_from: (F64, F64)? }
+data Drag { pointer: Int, bar_before: Score }
 
 // Pressing or dragging anywhere on the charts moves the bar.
 view BarDragArea(children: view()) {
@@ -36,28 +35,19 @@ view BarDragArea(children: view()) {
 
   fn start(event: PointerEvent) {
     if event.button != 0 or @drag is not none { return }
-    undecided_from = if event.touch { (event.client_x, event.client_y) } else { none }
-    @drag = Drag { pointer: event.id, bar_before: desk.draft.bar, undecided_from }
-    move(event)
-  }
-
-  fn move(event: PointerEvent) {
-    if edit @drag is some(drag)
-        and drag.pointer == event.id
-        and drag.undecided_from is some((x, y)) {
-      if (event.client_x - x).abs() <= (event.client_y - y).abs() { return }
-      drag.undecided_from = none
-    }
-
-    follow(event)
+    @drag = Drag { pointer: event.id, bar_before: desk.draft.bar }
   }
 
   fn follow(event: PointerEvent) {
-    if @drag?.pointer == event.id { desk.set_bar(axis.bar_at(event.x / event.width)) }
+    if @drag is not none and press.is_meant { desk.set_bar(axis.bar_at(event.x / event.width)) }
+  }
+
+  fn move(event: PointerEvent) {
+    if @drag?.pointer == event.id { follow(event) }
   }
 
   fn finish(event: PointerEvent) {
-    follow(event)
+    move(event)
     if @drag?.pointer == event.id { @drag = none }
   }
 
@@ -71,6 +61,7 @@ view BarDragArea(children: view()) {
     class="plot draggable"
     class.gliding={not desk.is_sliding}
     on.pointerdown={start(event)}
+    on.mousedown={follow(event)}
     on.pointermove={move(event)}
     on.pointerup={finish(event)}
     on.pointercancel={cancel()}

@@ -1,4 +1,4 @@
-// What counts as a press, and so as asking for a change.
+// What press.stet counts as a press, and so as asking for a change.
 import test_tabs { BrowserTab, css, open_blank_tab }
 import ./reading { sliders }
 import ./rules/record { Part }

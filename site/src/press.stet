@@ -1,0 +1,43 @@
+// Follows each press on the page, to tell whether she's asking for anything by it.
+import browser
+
+// How far a finger may stray and still be tapping. It's more than Chromium allows before it starts
+// to scroll, so that a scroll isn't taken for a drag in the meantime.
+const wobble = 16.0
+
+// A finger is undecided until it lifts, or goes one way or the other.
+type Intent = undecided | meant | scroll
+
+// `landed` is where a finger or a pen came down. A mouse can't scroll, so it has none.
+data Press { pointer: Int, landed: (F64, F64)?, intent: Intent = :undecided }
+
+var latest: Press? = none
+
+pub live is_meant = @latest?.intent == :meant
+
+// These capture their events, so that they hear each one before any control does.
+pub fn listen() {
+  window.on_pointerdown(event => begin(event), capture: true)
+  window.on_pointermove(event => move(event), capture: true)
+  window.on_pointerup(_ => decide(:meant), capture: true)
+  window.on_pointercancel(_ => decide(:scroll), capture: true)
+  window.on_mousedown(_ => decide(:meant), capture: true)
+}
+
+fn begin(event: browser.PointerEvent) {
+  // A second finger makes it a pinch.
+  if not event.is_primary { return decide(:scroll) }
+  landed = if event.pointer_type == "mouse" { none } else { (event.client_x, event.client_y) }
+  @latest = Press { pointer: event.pointer_id, landed }
+}
+
+fn move(event: browser.PointerEvent) {
+  if @latest?.pointer != event.pointer_id { return }
+  (x, y) = @latest?.landed else return
+  (across, along) = ((event.client_x - x).abs(), (event.client_y - y).abs())
+  if max(across, along) > wobble { decide(if across > along { :meant } else { :scroll }) }
+}
+
+fn decide(intent: Intent) {
+  if edit @latest is some(press) and press.intent == :undecided { press.intent = intent }
+}
