@@ -107,3 +107,13 @@ test "a tap or a sideways drag moves a slider, even just after a scroll" {
     }
   }
 }
+
+test "a tap on a slider finishes an entry, and a weight can be dragged to its end" {
+  set_time_limit(120s)
+  tab = open_phone()
+  tab.type("Places", "500")
+  expect not swipe(tab, "Passing bar", 0.557, []) and tab.value("Passing bar") == "56"
+  expect tab.texts(css("#places-filled")) == ["Fills about 452 of 500 places"]
+  expect not swipe(tab, "Coding weight", 0.5, [(170.0, 0.0)])
+  expect sliders(tab) == "100/0/0/0 and bar 56"
+}
