@@ -1,6 +1,6 @@
 // What press.stet counts as a press, and so as asking for a change.
-import test_tabs { BrowserTab, css, open_blank_tab }
-import ./reading { sliders }
+import test_tabs { BrowserTab, css, open_blank_tab, open_tab, wait }
+import ./reading { allowances_shown, expect_plot, sliders, weights_shown }
 import ./rules/record { Part }
 import ./tuning { field_for }
 
@@ -14,6 +14,12 @@ fn open_phone() -> BrowserTab {
   tab.add_touch_screen()
   tab.resize(390, 800)
   tab.visit("/")
+  tab
+}
+
+fn open_laptop() -> BrowserTab {
+  tab = open_tab("/")
+  tab.resize(1366, 768)
   tab
 }
 
@@ -116,4 +122,49 @@ test "a tap on a slider finishes an entry, and a weight can be dragged to its en
   expect tab.texts(css("#places-filled")) == ["Fills about 452 of 500 places"]
   expect not swipe(tab, "Coding weight", 0.5, [(170.0, 0.0)])
   expect sliders(tab) == "100/0/0/0 and bar 56"
+}
+
+type Way = click | tap | drag
+
+// This presses a quarter of the way across.
+fn press_on(tab: BrowserTab, target: Str, way: Way) {
+  box = tab.bounding_box(target)
+  (x, y) = (box.width / 4.0, box.height / 2.0)
+  if way == :click {
+    tab.point_at(target, x, y)
+    tab.pointer_down()
+    return tab.pointer_up()
+  }
+
+  tab.finger_down(target, x, y)
+  if way == :drag { tab.finger_move(target, x + 40.0, y) }
+  tab.finger_up()
+}
+
+// The counts and the line about places go by what the fields show.
+fn expect_in_force(tab: BrowserTab) {
+  bar = tab.value("Passing bar").to_int() else panic("the bar is a number")
+  expect_plot(tab, weights_shown(tab), bar, given: allowances_shown(tab))
+  if tab.value("Places") == "" {
+    expect tab.count(css("#places-filled")) == 0
+  } else {
+    expect tab.has_text(css("#places-filled"), " of {tab.value("Places")} places")
+  }
+}
+
+test "a press on anything puts an unfinished entry in force" {
+  set_time_limit(120s)
+  way = Way.all[each(0..Way.all.size)]
+  field = each("Places", field_for(:ride_matcher, :coding))
+  tab = open_laptop()
+
+  // The padlock disables the slider that follows it.
+  others: List<Text> = ["Hold Design", css(".track:has(:disabled)"), css("#best-bar"), css("h1")]
+  for index, target in if way == :drag { slidable() } else { slidable() + others } {
+    typed = if index % 2 == 0 { "20" } else { "10" }
+    tab.type(field, typed)
+    press_on(tab, target, way)
+    expect tab.value(field) == typed
+    expect_in_force(tab)
+  }
 }
