@@ -61,6 +61,7 @@ pages are experimental, and it has only been tried in Chromium.
 - A scroll or a pinch changes nothing, wherever it starts. A finger moves a slider or the plot's bar
   once it has gone over 16 px sideways, or when it lifts without having gone that far in any direction.
   Going that far up or down first makes it a scroll.
+- A press anywhere else, by mouse or finger, finishes an entry first. A scroll doesn't.
 
 ## The rules it keeps
 
@@ -172,9 +173,9 @@ they're loaded. Stored places that are out of range give way to no limit.
   Saving, choosing which mistake is worse, or being told that it's the suggested scheme already
   doesn't withdraw it. Nor does a press or an entry that changes nothing.
 - *Load*, *Back to today's*, *New history*, *Even out the sets* and *Clear allowances* have no Undo.
-- An allowance is typed as digits, with or without a sign, so "5.0" is refused. A press elsewhere
-  finishes the entry first. If that makes the scheme a new one, a press on *Saved. See how it did*
-  does nothing more, so that it can't take a look.
+- An allowance is typed as digits, with or without a sign, so "5.0" is refused. If a press on *Saved.
+  See how it did* finishes an entry that makes the scheme a new one, it does nothing more, so that it
+  can't take a look.
 - The places are typed as digits too, so "1,000" is refused. If they change while a suggestion's
   notice is up, it goes on naming those that the suggestion was made for.
 - The note gives the whole gap by which a part is hard or easy, even if that's more than an allowance

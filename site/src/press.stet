@@ -9,7 +9,7 @@ const wobble = 16.0
 type Intent = undecided | meant | scroll
 
 // `landed` is where a finger or a pen came down. A mouse can't scroll, so it has none.
-data Press { pointer: Int, landed: (F64, F64)?, intent: Intent = :undecided }
+data Press { pointer: Int, landed: (F64, F64)?, slides: Bool, intent: Intent = :undecided }
 
 var latest: Press? = none
 
@@ -28,7 +28,7 @@ fn begin(event: browser.PointerEvent) {
   // A second finger makes it a pinch.
   if not event.is_primary { return decide(:scroll) }
   landed = if event.pointer_type == "mouse" { none } else { (event.client_x, event.client_y) }
-  @latest = Press { pointer: event.pointer_id, landed }
+  @latest = Press { pointer: event.pointer_id, landed, slides: is_in(event, ".track, .draggable") }
 }
 
 fn move(event: browser.PointerEvent) {
@@ -39,5 +39,16 @@ fn move(event: browser.PointerEvent) {
 }
 
 fn decide(intent: Intent) {
-  if edit @latest is some(press) and press.intent == :undecided { press.intent = intent }
+  press = @latest else return
+  if press.intent != :undecided { return }
+  @latest = Press { ..press, intent }
+  if intent == :meant and press.slides { finish_entry() }
 }
+
+// Other presses do this by taking the focus, but a finger that slides something leaves it where it is.
+fn finish_entry() {
+  field = document.active_element else return
+  if field.matches("input:not([type=range])") { field.blur() }
+}
+
+fn is_in(event: Event, selector: Str) -> Bool { event.target_element?.closest(selector) is not none }
