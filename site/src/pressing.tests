@@ -2,7 +2,7 @@
 import test_tabs { BrowserTab, css, open_blank_tab, open_tab, wait }
 import ./reading { allowances_shown, expect_plot, sliders, weights_shown }
 import ./rules/record { Part }
-import ./tuning { field_for }
+import ./tuning { field_for, limit_places }
 
 with test_tabs
 
@@ -167,4 +167,40 @@ test "a press on anything puts an unfinished entry in force" {
     expect tab.value(field) == typed
     expect_in_force(tab)
   }
+}
+
+test "a save that finishes a refused allowance gives the reason, and keeps the seal" {
+  set_time_limit(120s)
+  (tab, field) = (open_laptop(), field_for(:ride_matcher, :coding))
+  tab.click("Suggest a scheme")
+  tab.type(field, "25")
+  tab.click("Save and reveal")
+  expect tab.is_visible(
+    "An allowance has to be a whole number from -20 to 20, so Ride matcher's coding is still 0."
+  )
+  expect tab.value(field) == "0" and not tab.is_visible(css(".reveal"))
+  expect tab.stored(:local, "logbook") is none and tab.is_visible("400 more records are sealed.")
+
+  tab.type(field, "9")
+  tab.click("Save and reveal")
+  expect tab.has_text(css(".look"), "This first look was blind.")
+  expect tab.texts(css(".reveal .allowed")) == ["Allowances: Ride matcher's coding +9"]
+}
+
+test "refused places stop the press that finished them, and no later one" {
+  set_time_limit(120s)
+  tab = open_laptop()
+  limit_places(tab, "450")
+  tab.type("Places", "1,000")
+  tab.click("Suggest a scheme")
+  expect tab.is_visible(
+    "Places has to be blank or a whole number from 1 to 1000, so it's still 450."
+  )
+  expect tab.value("Places") == "450" and sliders(tab) == todays
+  tab.click("Suggest a scheme")
+  expect sliders(tab) == "20/45/25/10 and bar 56"
+
+  limit_places(tab, "x")
+  tab.click("Save and reveal")
+  expect tab.has_text(css(".look"), "This first look was blind.")
 }
