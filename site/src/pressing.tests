@@ -2,7 +2,7 @@
 import test_tabs { BrowserTab, css, open_blank_tab, open_tab, wait }
 import ./reading { allowances_shown, expect_plot, sliders, weights_shown }
 import ./rules/record { Part }
-import ./tuning { field_for, limit_places }
+import ./tuning { all_controls, allow, field_for, limit_places, target_of }
 
 with test_tabs
 
@@ -203,4 +203,91 @@ test "refused places stop the press that finished them, and no later one" {
   limit_places(tab, "x")
   tab.click("Save and reveal")
   expect tab.has_text(css(".look"), "This first look was blind.")
+}
+
+// All that a press could change, cheaply enough to read after each one.
+fn state(tab: BrowserTab) -> List<Text?> {
+  [
+    tab.stored(:session, "draft"),
+    tab.stored(:local, "logbook"),
+    tab.texts(css(".slider .value, .weight:has([aria-pressed=true]) label")).join(" "),
+    "{tab.count(css("dialog"))} dialogs, {tab.count(css("button", text: "Undo"))} Undo",
+  ]
+}
+
+// Each control would now change something. The window is tall enough that no notice covers one.
+fn open_with_everything_on_offer() -> BrowserTab {
+  tab = open_tab("/")
+  tab.resize(1366, 2400)
+  for step in ["Save and reveal", "Back to tuning"] { tab.click(step) }
+  allow(tab, :log_parser, :design, "3")
+  tab.click("Suggest a scheme")
+  tab.type("Which mistake is worse?", "Losing a good one is twice as bad")
+  tab
+}
+
+fn dismiss_reason(tab: BrowserTab) {
+  tab.press_in(css(".toast[data-kind=error] [aria-label=Dismiss]"), "enter")
+}
+
+test "no press that finishes a refused entry changes the scheme or takes a look" {
+  set_time_limit(120s)
+  way = Way.all[each(0..Way.all.size)]
+  field = each("Places", field_for(:ride_matcher, :coding))
+  tuning =
+    all_controls().filter(control => control is not :priority(_) | :allowance(_) | :places(_))
+  all = tuning.map(control => target_of(control).0) + ["Save and reveal", "New history"]
+  tab = open_with_everything_on_offer()
+  before = state(tab)
+  for target in if way == :drag { slidable() } else { all } {
+    tab.type(field, "x")
+    press_on(tab, target, way)
+    expect state(tab) == before and tab.value(field) != "x"
+    dismiss_reason(tab)
+  }
+}
+
+type Finish = press | enter | tab
+
+test "however an entry was refused, the next press works" {
+  set_time_limit(120s)
+  (way, finish) = (each(Way.click, Way.tap), Finish.all[each(0..Finish.all.size)])
+  tab = open_with_everything_on_offer()
+  targets: List<Text> = [
+    css("#best-bar"), "Suggest a scheme", "Coding weight", css("#plot"), "Save and reveal",
+  ]
+  for target in targets {
+    before = state(tab)
+    tab.type("Places", "x")
+    if finish == :press { press_on(tab, target, way) } else { tab.press(finish.name) }
+    expect state(tab) == before
+    press_on(tab, target, way)
+    expect state(tab) != before
+  }
+}
+
+test "a refusal doesn't stop the keys, nor a press that only shows something or picks a field" {
+  set_time_limit(120s)
+  (tab, field) = (open_with_everything_on_offer(), field_for(:chat_server, :design))
+  tab.type("Places", "x")
+  tab.click("Passing bar")
+  tab.press_in("Back to today's", "enter")
+  tab.press_in("Passing bar", "right")
+  expect tab.value("Passing bar") == "59"
+  tab.press("left")
+
+  tab.type("Places", "x")
+  tab.click(field)
+  expect tab.is_focused(field)
+
+  for button in ["Result of look 1", "Saved. See how it did"] {
+    tab.type("Places", "x")
+    tab.click(button)
+    tab.press_in("Close", "enter")
+  }
+
+  first = tab.texts(css("#candidates tbody tr"))
+  tab.type("Places", "x")
+  tab.click(css("#candidates th button", text: "Weighted"))
+  expect tab.texts(css("#candidates tbody tr")) != first
 }

@@ -34,9 +34,9 @@ pub fn all_controls() -> List<Control> {
     + Priority.all.map(chosen => Control.priority(chosen))
 }
 
-// Returns false if the page doesn't offer that control just now.
-pub fn operate(tab: BrowserTab, control: Control) -> Bool {
-  (target, typed): (Text, Text?) = match control {
+// Where a control is, and what to type there if it's a field or a slider.
+pub fn target_of(control: Control) -> (Text, Text?) {
+  match control {
     :suggest => ("Suggest a scheme", none)
     :undo => ("Undo", none)
     :weight(part, percent) => ("{part.label} weight", "{percent}")
@@ -52,7 +52,11 @@ pub fn operate(tab: BrowserTab, control: Control) -> Bool {
     :clear_allowances => ("Clear allowances", none)
     :places(text) => ("Places", text)
   }
+}
 
+// Returns false if the page doesn't offer that control just now.
+pub fn operate(tab: BrowserTab, control: Control) -> Bool {
+  (target, typed) = target_of(control)
   if not tab.is_visible(target) or tab.is_disabled(target) { return false }
 
   // Buttons are pressed by key, since a pile of toasts can cover one for a few seconds.
