@@ -62,6 +62,9 @@ pages are experimental, and it has only been tried in Chromium.
   once it has gone over 16 px sideways, or when it lifts without having gone that far in any direction.
   Going that far up or down first makes it a scroll.
 - A press anywhere else, by mouse or finger, finishes an entry first. A scroll doesn't.
+- If that entry is refused, the press gives the reason and changes nothing: no button, slider or plot
+  changes the scheme, takes a look or starts a new history by it. It can still pick a field, sort a
+  table or reopen a result. The next press works as usual.
 
 ## The rules it keeps
 

@@ -3,6 +3,7 @@ import icons { Icon }
 import widgets/toasts
 import ../archive
 import ../desk
+import ../press
 import ../rules/allowances { no_allowances }
 import ../rules/places
 import ../rules/priority { Priority }
@@ -53,7 +54,7 @@ fn finish_places(typed: Str) {
   wanted = places.read(typed) catch _ {
     rule = "Places has to be blank or a whole number from 1 to {places.candidates}"
     kept = if desk.limit is some(limit) { "it's still {limit}" } else { "there's still no limit" }
-    return toasts.show("{rule}, so {kept}.", kind: :error)
+    return press.refuse_entry("{rule}, so {kept}.")
   }
 
   desk.set_limit(wanted)

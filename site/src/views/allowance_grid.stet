@@ -1,9 +1,9 @@
 // The draft's allowances, with a row for each question set and a column for each part.
 import fields
 import extra/data_table
-import widgets/toasts
 import ../archive
 import ../desk
+import ../press
 import ../rules/allowances { max_allowance }
 import ../rules/evening
 import ../rules/record { Part, QuestionSet }
@@ -56,7 +56,7 @@ view Cell(set: QuestionSet, part: Part) {
   fn finish(typed: Str) {
     wanted = allowances.read(typed) else {
       rule = "An allowance has to be a whole number from {-max_allowance} to {max_allowance}"
-      return toasts.show("{rule}, so {words.cell(set, part)} is still {@points}.", kind: :error)
+      return press.refuse_entry("{rule}, so {words.cell(set, part)} is still {@points}.")
     }
 
     desk.set_allowance(set, part, wanted)

@@ -93,6 +93,7 @@ view Track(notch: Percent, setting: Percent, on.slide: Percent, ...input) {
         @proposed = value
         follow()
       }
+      on.mousedown={if not press.is_meant { event.prevent_default() }}
       on.pointermove={follow()}
       on.pointerup={follow()}
       on.touchstart={@is_touched = true}
@@ -107,7 +108,7 @@ view Track(notch: Percent, setting: Percent, on.slide: Percent, ...input) {
 // itself.
 pub view LoadButton(look: Int, entry: Entry) {
   <button
-    class="ghost small"
+    class="ghost small load"
     aria-label="Load look {look}"
     disabled={desk.draft == entry.scheme}
     on.click={desk.load_saved(entry)}

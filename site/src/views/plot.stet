@@ -1,4 +1,5 @@
 // What the draft scheme does to the open records.
+import browser
 import ../archive
 import ../desk
 import ../press
@@ -33,9 +34,12 @@ data Drag { pointer: Int, bar_before: Score }
 view BarDragArea(children: view()) {
   var drag: Drag? = none
 
-  fn start(event: PointerEvent) {
+  // This isn't an `on.pointerdown`, for which Stet would finish an entry before press.stet had
+  // heard of the press, so that a refusal couldn't stop it.
+  fn start(plot: Element, event: browser.PointerEvent) {
     if event.button != 0 or @drag is not none { return }
-    @drag = Drag { pointer: event.id, bar_before: desk.draft.bar }
+    plot.set_pointer_capture(event.pointer_id)
+    @drag = Drag { pointer: event.pointer_id, bar_before: desk.draft.bar }
   }
 
   fn follow(event: PointerEvent) {
@@ -60,7 +64,7 @@ view BarDragArea(children: view()) {
     id="plot"
     class="plot draggable"
     class.gliding={not desk.is_sliding}
-    on.pointerdown={start(event)}
+    on.mount={element.on_pointerdown(down => start(element, down))}
     on.mousedown={follow(event)}
     on.pointermove={move(event)}
     on.pointerup={finish(event)}

@@ -57,7 +57,7 @@ pub view SaveForm() {
       }
       // A press can finish an allowance, and so change the scheme. The key makes that another
       // button, so a press that began on "See how it did" doesn't end by taking a look.
-      <button id="save" key={@position is none} class="primary">
+      <button id="save" key={@position is none} class="primary" class.saved={@position is not none}>
         if @position is none { "Save and reveal" } else { "Saved. See how it did" }
       </button>
     </div>
