@@ -291,3 +291,34 @@ test "a refusal doesn't stop the keys, nor a press that only shows something or 
   tab.click(css("#candidates th button", text: "Weighted"))
   expect tab.texts(css("#candidates tbody tr")) != first
 }
+
+test "a double click on Back to tuning leaves the bar, and a later click moves it" {
+  set_time_limit(120s)
+  tab = open_laptop()
+  tab.type("Passing bar", "60")
+  tab.click("Save and reveal")
+  wait(1s)
+  tab.double_click("Back to tuning")
+  expect not tab.is_visible(css(".reveal")) and tab.value("Passing bar") == "60"
+  expect tab.is_focused("Saved. See how it did")
+
+  tab.point_at(css("#plot"), tab.bounding_box(css("#plot")).width * 70.0 / 101.0, 500.0)
+  tab.pointer_down()
+  tab.pointer_up()
+  expect tab.value("Passing bar") == "70"
+}
+
+test "a double click on either answer to New history is just that answer" {
+  set_time_limit(120s)
+  tab = open_laptop()
+  for step in ["Save and reveal", "Back to tuning"] { tab.click(step) }
+  limit_places(tab, "450")
+  for step in ["Suggest a scheme", "New history"] { tab.click(step) }
+  tab.double_click("Cancel")
+  expect sliders(tab) == "20/45/25/10 and bar 56" and tab.is_visible("Undo")
+
+  tab.click("New history")
+  tab.double_click("Start over")
+  expect tab.is_visible("This is history 2. Its clients reward different things.")
+  expect sliders(tab) == todays
+}
