@@ -322,3 +322,48 @@ test "a double click on either answer to New history is just that answer" {
   expect tab.is_visible("This is history 2. Its clients reward different things.")
   expect sliders(tab) == todays
 }
+
+// The second tap lands a little off, on whatever has come to be there.
+fn double_tap(tab: BrowserTab, target: Str) {
+  box = tab.bounding_box(target)
+  tab.tap(target)
+  wait(150ms)
+  page = tab.bounding_box(css("html"))
+  (x, y) = (box.x + box.width / 2.0 - page.x, box.y + box.height / 2.0 - page.y)
+  tab.finger_down(css("html"), x + 6.0, y - 4.0)
+  tab.finger_up()
+}
+
+// Returns what she's left with, and checks that a later press works.
+fn after_closing(button: Str, width: Int, way: Way, is_double: Bool) -> List<Text?> {
+  tab = open_tab("/", browser: if is_double { "double" } else { "single" })
+  tab.resize(width, 768)
+  tab.type("Passing bar", "60")
+  tab.press_in("Save and reveal", "enter")
+  if button is "Cancel" | "Start over" {
+    for step in ["Close", "New history"] { tab.press_in(step, "enter") }
+  }
+
+  wait(1s)
+  tab.focus(button)
+  if way == :click {
+    if is_double { tab.double_click(button) } else { tab.click(button) }
+  } else {
+    if is_double { double_tap(tab, button) } else { tab.tap(button) }
+  }
+
+  expect tab.count(css("dialog")) == 0
+  left = state(tab) + [tab.texts(css("button:focus")).join("")]
+
+  wait(1s)
+  press_on(tab, css("#plot"), way)
+  expect tab.value("Passing bar") == "25"
+  left
+}
+
+test "a double click or tap on any button that closes a dialog does just what one does" {
+  set_time_limit(120s)
+  button = each("Back to tuning", "Close", "Cancel", "Start over")
+  (width, way) = (each(390, 1366), each(Way.click, Way.tap))
+  expect after_closing(button, width, way, true) == after_closing(button, width, way, false)
+}
