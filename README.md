@@ -65,6 +65,8 @@ pages are experimental, and it has only been tried in Chromium.
 - If that entry is refused, the press gives the reason and changes nothing: no button, slider or plot
   changes the scheme, takes a look or starts a new history by it. It can still pick a field, sort a
   table or reopen a result. The next press works as usual.
+- A double click that closes a dialog does just what one click does. For a finger, that's a second tap
+  within half a second and 30 px of the first.
 
 ## The rules it keeps
 

@@ -6,14 +6,26 @@ import widgets/toasts
 // to scroll, so that a scroll isn't taken for a drag in the meantime.
 const wobble = 16.0
 
+// The browser counts a mouse's clicks in time for us, but not a finger's taps.
+const double_tap_time = 500ms
+const double_tap_reach = 30.0
+
 // These buttons can't change the scheme or take a look, so a refused entry needn't stop them.
 const only_shows = "#sets *, #candidates *, #logbook :not(.load), #save.saved, [aria-label=Dismiss]"
 
-// A finger is undecided until it lifts, or goes one way or the other.
-type Intent = undecided | meant | scroll | refused
+// A finger is undecided until it lifts, or goes one way or the other. An echo is the rest of a
+// double press whose first half closed a dialog.
+type Intent = undecided | meant | scroll | refused | echo
 
-// `landed` is where a finger or a pen came down. A mouse can't scroll, so it has none.
-data Press { pointer: Int, landed: (F64, F64)?, slides: Bool, intent: Intent = :undecided }
+data Press {
+  pointer: Int,
+  slides: Bool,
+  is_in_dialog: Bool,
+  follows_dialog: Bool,
+  // Where a finger or a pen came down. A mouse can't scroll or tap, so it has none.
+  landed: (F64, F64)?,
+  intent: Intent = :undecided,
+}
 
 var latest: Press? = none
 
@@ -23,9 +35,9 @@ pub live is_meant = @latest?.intent == :meant
 pub fn listen() {
   window.on_pointerdown(event => begin(event), capture: true)
   window.on_pointermove(event => move(event), capture: true)
-  window.on_pointerup(_ => decide(:meant), capture: true)
+  window.on_pointerup(_ => lift(), capture: true)
   window.on_pointercancel(_ => decide(:scroll), capture: true)
-  window.on_mousedown(_ => decide(:meant), capture: true)
+  window.on_mousedown(event => hear_mousedown(event), capture: true)
   window.on_click(event => hear_click(event), capture: true)
 }
 
@@ -39,26 +51,60 @@ pub fn refuse_entry(reason: Str) {
 fn begin(event: browser.PointerEvent) {
   // A second finger makes it a pinch.
   if not event.is_primary { return decide(:scroll) }
-  landed = if event.pointer_type == "mouse" { none } else { (event.client_x, event.client_y) }
-  @latest = Press { pointer: event.pointer_id, landed, slides: is_in(event, ".track, .draggable") }
+
+  is_in_dialog = is_in(event, "dialog")
+  follows_dialog =
+    not is_in_dialog and @latest is some(last) and (last.is_in_dialog or last.intent == :echo)
+  is_echo = follows_dialog and is_second_tap(event)
+  @latest = Press {
+    pointer: event.pointer_id,
+    slides: is_in(event, ".track, .draggable"),
+    is_in_dialog,
+    follows_dialog,
+    landed: if event.pointer_type == "mouse" { none } else { (event.client_x, event.client_y) },
+  }
+
+  if is_echo { decide(:echo) }
+}
+
+fn is_second_tap(event: MouseEvent) -> Bool {
+  (across, along) = distance_to(event) else return false
+  wait_for_second_tap.running and max(across, along) <= double_tap_reach
+}
+
+// How far the event is from where the latest finger landed, sideways and then up or down.
+fn distance_to(event: MouseEvent) -> (F64, F64)? {
+  (x, y) = try @latest?.landed
+  ((event.client_x - x).abs(), (event.client_y - y).abs())
 }
 
 fn move(event: browser.PointerEvent) {
   if @latest?.pointer != event.pointer_id { return }
-  (x, y) = @latest?.landed else return
-  (across, along) = ((event.client_x - x).abs(), (event.client_y - y).abs())
+  (across, along) = distance_to(event) else return
   if max(across, along) > wobble { decide(if across > along { :meant } else { :scroll }) }
 }
 
-// `detail` counts the presses, and is 0 for a click that comes from a key.
-fn hear_click(event: MouseEvent) {
-  if event.detail == 0 or @latest?.intent != :refused { return }
-  if is_in(event, "button:not({only_shows})") { stop(event) }
+fn lift() {
+  decide(:meant)
+  if @latest?.landed is not none { wait_for_second_tap() }
 }
 
-fn stop(event: Event) {
-  event.prevent_default()
-  event.stop_immediate_propagation()
+action wait_for_second_tap() {
+  restart if running
+
+  await sleep(double_tap_time)
+}
+
+// `detail` counts the clicks in a row, and is 0 for one that comes from a key.
+fn hear_mousedown(event: MouseEvent) {
+  decide(if @latest?.follows_dialog == true and event.detail > 1 { :echo } else { :meant })
+  if @latest?.intent == :echo { stop(event) }
+}
+
+fn hear_click(event: MouseEvent) {
+  intent = @latest?.intent
+  is_void = intent == :echo or (intent == :refused and is_in(event, "button:not({only_shows})"))
+  if is_void and event.detail > 0 { stop(event) }
 }
 
 fn decide(intent: Intent) {
@@ -74,4 +120,11 @@ fn finish_entry() {
   if field.matches("input:not([type=range])") { field.blur() }
 }
 
-fn is_in(event: Event, selector: Str) -> Bool { event.target_element?.closest(selector) is not none }
+fn stop(event: Event) {
+  event.prevent_default()
+  event.stop_immediate_propagation()
+}
+
+fn is_in(event: Event, selector: Str) -> Bool {
+  event.target_element?.closest(selector) is not none
+}
