@@ -2,7 +2,7 @@
 import test_tabs { BrowserTab, css, open_blank_tab, open_tab, wait }
 import ./reading { allowances_shown, expect_plot, sliders, weights_shown }
 import ./rules/record { Part }
-import ./tuning { all_controls, allow, field_for, limit_places, target_of }
+import ./tuning { all_controls, allow, field_for, limit_places, open_laptop, target_of }
 
 with test_tabs
 
@@ -14,12 +14,6 @@ fn open_phone() -> BrowserTab {
   tab.add_touch_screen()
   tab.resize(390, 800)
   tab.visit("/")
-  tab
-}
-
-fn open_laptop() -> BrowserTab {
-  tab = open_tab("/")
-  tab.resize(1366, 768)
   tab
 }
 

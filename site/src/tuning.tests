@@ -1,5 +1,5 @@
 // Every control that she tunes with, for the tests that try them all. Add any new one here.
-import test_tabs { BrowserTab, css }
+import test_tabs { BrowserTab, css, open_tab }
 import ./rules/priority { Priority }
 import ./rules/record { Part, QuestionSet, Score }
 import ./rules/scheme { Percent }
@@ -68,6 +68,12 @@ pub fn operate(tab: BrowserTab, control: Control) -> Bool {
 
   if control is :allowance(_) | :places(_) { tab.press("enter") }
   true
+}
+
+pub fn open_laptop() -> BrowserTab {
+  tab = open_tab("/")
+  tab.resize(1366, 768)
+  tab
 }
 
 pub fn field_for(set: QuestionSet, part: Part) -> Text {
