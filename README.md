@@ -177,6 +177,9 @@ they're loaded. Stored places that are out of range give way to no limit.
   A later suggestion that moves the sliders replaces it.
   Saving, choosing which mistake is worse, or being told that it's the suggested scheme already
   doesn't withdraw it. Nor does a press or an entry that changes nothing.
+- Beside the left column, notices are at the top of the window. At 1366x768, with the page at its top,
+  a suggestion's covers no button, field or slider, even of an open result. On a narrow screen they're
+  at the foot, where they can cover one until the page is scrolled or they go.
 - *Load*, *Back to today's*, *New history*, *Even out the sets* and *Clear allowances* have no Undo.
 - An allowance is typed as digits, with or without a sign, so "5.0" is refused. If a press on *Saved.
   See how it did* finishes an entry that makes the scheme a new one, it does nothing more, so that it

@@ -53,6 +53,11 @@ main { display: grid; grid-template-columns: 19.5rem minmax(0, 1fr); gap: 1rem; 
 
 .tip { white-space: pre-line; pointer-events: none }
 
+/* Notices go over the masthead's words, clear of the left column, New history and a result's ×. */
+@media (width >= 62rem) {
+  .toasts { --toasts-inset: 0.4rem auto auto max(22rem, 50% - 20rem); width: min(44rem, 100vw - 33rem) }
+}
+
 .notes { display: grid; grid-template-columns: repeat(auto-fit, minmax(14rem, 1fr)); gap: 1rem 2rem; padding: 0.8rem 1.25rem }
 .notes h2 { margin: 0 0 0.2rem; font: 600 1.05rem var(--font-heading) }
 .notes p { color: var(--muted-foreground); font-size: 0.87rem }
