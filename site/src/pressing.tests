@@ -361,3 +361,21 @@ test "a double click or tap on any button that closes a dialog does just what on
   (width, way) = (each(390, 1366), each(Way.click, Way.tap))
   expect after_closing(button, width, way, true) == after_closing(button, width, way, false)
 }
+
+// The simulated browser ignores Ctrl+Z outside a field, and `press_on` takes a test to Chromium.
+test "Ctrl+Z after a suggestion leaves the places, in the field and in force" {
+  set_time_limit(120s)
+  tab = open_laptop()
+  limit_places(tab, "450")
+  press_on(tab, "Suggest a scheme", :click)
+  tab.press("ctrl+z")
+  tab.click("Back to today's")
+  for _ in 0..2 {
+    expect tab.value("Places") == "450"
+    expect tab.texts(css("#places-filled")) == ["Fills about 377 of 450 places"]
+    tab.reload()
+  }
+
+  tab.click("Suggest a scheme")
+  expect sliders(tab) == "20/45/25/10 and bar 56"
+}
