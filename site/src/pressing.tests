@@ -142,7 +142,7 @@ fn expect_in_force(tab: BrowserTab) {
   if tab.value("Places") == "" {
     expect tab.count(css("#places-filled")) == 0
   } else {
-    expect tab.has_text(css("#places-filled"), " of {tab.value("Places")} places")
+    expect tab.has_text(css("#places-filled"), " of {tab.value("Places")} place")
   }
 }
 
@@ -378,4 +378,39 @@ test "Ctrl+Z after a suggestion leaves the places, in the field and in force" {
 
   tab.click("Suggest a scheme")
   expect sliders(tab) == "20/45/25/10 and bar 56"
+}
+
+test "whatever Ctrl+Z and its redo have done, Enter or a press leaves the fields in force" {
+  set_time_limit(120s)
+  field = each("Places", field_for(:ride_matcher, :coding))
+  other = field_for(:log_parser, :design)
+  focus = each(field, other, "Name for this scheme", "Suggest a scheme")
+  tab = open_laptop()
+  for index, keys in ["z", "z z z", "z z shift+z", "shift+z z"] {
+    tab.type(other, "{index + 1}")
+    tab.type(field, if index == 2 { "x" } else { "1" })
+
+    // The browser undoes a digit that's added in another way than one that replaces a selection.
+    for key in ["enter", "home", "end", "{index + 5}", "enter"] { tab.press(key) }
+    press_on(tab, focus, :click)
+    for key in keys.words() { tab.press("ctrl+{key}") }
+    if index % 2 == 0 and focus == field {
+      tab.press("enter")
+    } else {
+      press_on(tab, css("h1"), :click)
+    }
+
+    expect_in_force(tab)
+  }
+}
+
+test "Ctrl+Z still undoes typing in the field that has the focus" {
+  set_time_limit(120s)
+  tab = open_laptop()
+  limit_places(tab, "450")
+  tab.click("Places")
+  for key in ["end", "7"] { tab.press(key) }
+  expect tab.value("Places") == "4507"
+  tab.press("ctrl+z")
+  expect tab.value("Places") == "450"
 }
