@@ -67,6 +67,8 @@ pages are experimental, and it has only been tried in Chromium.
   table or reopen a result. The next press works as usual.
 - A double click that closes a dialog does just what one click does. For a finger, that's a second tap
   within half a second and 30 px of the first.
+- Ctrl+Z leaves the places and the allowances as they are, and doesn't undo a suggestion. Only in the
+  field that has the focus does it undo typing, which is then an entry to finish like any other.
 
 ## The rules it keeps
 
