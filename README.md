@@ -55,13 +55,15 @@ pages are experimental, and it has only been tried in Chromium.
 - The places aren't part of a scheme. Changing them moves no slider, doesn't withdraw Undo, makes no
   new look, and changes no decision, count or verdict. *Load*, *Back to today's* and *New history*
   leave them alone, and a tab keeps its own over a reload.
+- A result says nothing of places, for your scheme or today's. So it may call yours worse than a today's
+  that doesn't fit, and it doesn't say how many places either would really have filled.
 
 ## Presses
 
 - A scroll or a pinch changes nothing, wherever it starts. A finger moves a slider or the plot's bar
   once it has gone over 16 px sideways, or when it lifts without having gone that far in any direction.
   Going that far up or down first makes it a scroll.
-- A press anywhere else, by mouse or finger, finishes an entry first. A scroll doesn't.
+- A click, a tap or a slide outside a field finishes that field's entry first. A scroll doesn't.
 - If that entry is refused, the press gives the reason and changes nothing: no button, slider or plot
   changes the scheme, takes a look or starts a new history by it. It can still pick a field, sort a
   table or reopen a result. The next press works as usual.
@@ -151,6 +153,8 @@ they're loaded. Stored places that are out of range give way to no limit.
 - Reading the typed places, the line about them, how many a scheme is over, and the notices. That
   changing them leaves the sliders, Undo, the counts and the saved schemes alone, though no rule that
   decides a pass, a count or a verdict takes them. That a blank breaks ties as before.
+- All that's under "Presses", and where the notices lie. The tests try each tuning control by mouse and
+  by an emulated finger, in Chromium. None of it has been tried on a real phone.
 - The made-up records, and that none is both open and sealed.
 
 ## What was decided where the brief is silent
@@ -167,7 +171,9 @@ they're loaded. Stored places that are out of range give way to no limit.
 - The first history is fixed, so that two people see the same records. A look is therefore blind only
   as far as this browser remembers: cleared or damaged storage, or another browser, starts there again.
 - If the stored logbook is damaged, the page says so until the next save, and goes back to the first
-  history.
+  history. The looks are then counted afresh, so the next is called blind even if it isn't. While the
+  warning shows, the left column may be taller than the screen.
+- *New history* asks only when something is saved. Otherwise one press discards the tuning.
 - A verdict is McNemar's test at two standard deviations, with mistakes weighed as they were when
   the scheme was saved, which the page says beside it. It isn't adjusted for the number of looks.
 - If a scheme was saved with one mistake twice as bad, its result and its row give the cost of its
