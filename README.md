@@ -131,7 +131,8 @@ The page doesn't build if it breaks the limits in package.stet, or a `never uses
 The limits say who may call what, and don't follow a value. They wouldn't stop a change that has one
 of those two views hand a result on through a new var or parameter, or offer advice of its own, or
 that has session.stet write over the stored logbook. So read with care any change to those views, to
-results.stet, archive.stet, session.stet or invent.stet, or to package.stet.
+results.stet, archive.stet, session.stet or invent.stet, or to package.stet. The same goes for
+press.stet, the one file that may search the page through the browser's own API.
 
 ### Checked as it runs
 
