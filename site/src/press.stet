@@ -82,7 +82,9 @@ fn distance_to(event: MouseEvent) -> (F64, F64)? {
 fn move(event: browser.PointerEvent) {
   if @latest?.pointer != event.pointer_id { return }
   (across, along) = distance_to(event) else return
-  if max(across, along) > wobble { decide(if across > along { :meant } else { :scroll }) }
+  if max(across, along) > wobble {
+    decide(if across > along { :meant } else { :scroll })
+  }
 }
 
 fn lift() {
@@ -108,7 +110,8 @@ fn hear_click(event: MouseEvent) {
   if is_void and event.detail > 0 { stop(event) }
 }
 
-// The browser's undo can reach into a field that she has left, where no press would finish the entry.
+// The browser's undo can reach into a field that she has left, where no press would finish the
+// entry.
 fn hear_edit(event: InputEvent) {
   is_left = is_in(event, ":is(.places, .allowance) input:not(:focus)")
   if is_left and event.input_type.starts_with("history") { stop(event) }
@@ -121,7 +124,8 @@ fn decide(intent: Intent) {
   if intent == :meant and press.slides { finish_entry() }
 }
 
-// Other presses do this by taking the focus. A slider takes it too late, and from a finger not at all.
+// Other presses do this by taking the focus. A slider takes it too late, and from a finger not at
+// all.
 fn finish_entry() {
   field = document.active_element else return
   if field.matches("input:not([type=range])") { field.blur() }
