@@ -174,7 +174,10 @@ they're loaded. Stored places that are out of range give way to no limit.
 - If the stored logbook is damaged, the page says so until the next save, and goes back to the first
   history. The looks are then counted afresh, so the next is called blind even if it isn't. While the
   warning shows, the left column may be taller than the screen.
-- *New history* asks only when something is saved. Otherwise one press discards the tuning.
+- If the logbook is damaged while a tab is open, that tab keeps its history and schemes until it's
+  reloaded, though its warning says otherwise.
+- *New history* asks only when something is saved. Otherwise one press discards the tuning, and a
+  double click moves on two histories.
 - A verdict is McNemar's test at two standard deviations, with mistakes weighed as they were when
   the scheme was saved, which the page says beside it. It isn't adjusted for the number of looks.
 - If a scheme was saved with one mistake twice as bad, its result and its row give the cost of its
