@@ -47,7 +47,7 @@ test "the page and a result fit a phone, where the sliders have the mistakes bes
   tab.type("Passing bar", "100")
   counts = by_hand.six_counts(invent.history(1).open, todays_weights, 100)
   expect tab.texts(css(".running-count b"))
-    == ["{counts[0]} good turned away", "{counts[3]} weak passed"]
+    == ["{counts.good_turned_away} good turned away", "{counts.weak_passed} weak passed"]
   tab.click("Save and reveal")
   expect not tab.overflows_horizontally(css(".reveal"))
   tab.click("Back to tuning")

@@ -4,6 +4,9 @@ import ./rules/record { Outcome, Record, Scores }
 
 pub const todays_weights = [50, 10, 15, 25]
 
+// What history 1 suggests, at bar 55, with no allowances and no limit on places.
+pub const suggested_weights = [15, 40, 35, 10]
+
 // What evening out gives in history 1.
 pub const evened = Allowances {
   chat_server: ForSet { design: -8 },
@@ -51,20 +54,52 @@ pub fn hundredths(record: Record, weights: [Int]) -> Int {
   sum
 }
 
-pub fn passed(records: [Record], outcome: Outcome, weights: [Int], bar: Int) -> Int {
+fn passed(records: [Record], outcome: Outcome, weights: [Int], bar: Int) -> Int {
   records.count(record => record.outcome == outcome and hundredths(record, weights) >= bar * 100)
 }
 
-pub fn turned_away(records: [Record], outcome: Outcome, weights: [Int], bar: Int) -> Int {
+fn turned_away(records: [Record], outcome: Outcome, weights: [Int], bar: Int) -> Int {
   records.count(record => record.outcome == outcome and hundredths(record, weights) < bar * 100)
 }
 
+pub data Counts {
+  good_turned_away: Int,
+  good_passed: Int,
+  weak_turned_away: Int,
+  weak_passed: Int,
+  unknown_turned_away: Int,
+  unknown_passed: Int,
+}
+
+pub fn six_counts(records: [Record], weights: [Int], bar: Int) -> Counts {
+  Counts {
+    good_turned_away: turned_away(records, :good, weights, bar),
+    good_passed: passed(records, :good, weights, bar),
+    weak_turned_away: turned_away(records, :weak, weights, bar),
+    weak_passed: passed(records, :weak, weights, bar),
+    unknown_turned_away: turned_away(records, :unknown, weights, bar),
+    unknown_passed: passed(records, :unknown, weights, bar),
+  }
+}
+
 // In the order that the lanes show them.
-pub fn six_counts(records: [Record], weights: [Int], bar: Int) -> List<Int> {
-  Outcome.all.flat_map(outcome => [
-    turned_away(records, outcome, weights, bar),
-    passed(records, outcome, weights, bar),
-  ])
+pub fn Counts.in_order(self) -> List<Int> {
+  [
+    @good_turned_away, @good_passed,
+    @weak_turned_away, @weak_passed,
+    @unknown_turned_away, @unknown_passed,
+  ]
+}
+
+pub fn Counts.right(self) -> Int { @good_passed + @weak_turned_away }
+pub fn Counts.wrong(self) -> Int { @good_turned_away + @weak_passed }
+pub fn Counts.known(self) -> Int { @right() + @wrong() }
+pub fn Counts.unknown(self) -> Int { @unknown_turned_away + @unknown_passed }
+pub fn Counts.passed(self) -> Int { @good_passed + @weak_passed + @unknown_passed }
+pub fn Counts.percent_wrong(self) -> Text { percent(@wrong(), @known()) }
+
+pub fn Counts.cost(self, per_good: Int, per_weak: Int) -> Int {
+  per_good * @good_turned_away + per_weak * @weak_passed
 }
 
 pub fn percent(part: Int, whole: Int) -> Text {

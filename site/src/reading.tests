@@ -1,22 +1,47 @@
 // Reads the page back, for the tests of several views.
 import test_tabs { BrowserTab, css }
-import ./by_hand
+import ./by_hand { Counts }
 import ./rules/allowances { Allowance, Allowances, no_allowances }
 import ./rules/invent
 import ./rules/record { Part, QuestionSet }
 import ./tuning { field_for }
 
+fn whole_number(text: Str) -> Int {
+  number = text.to_int() else panic("it's a whole number")
+  expect text == "{number}"
+  number
+}
+
+// The counts beside the lanes of dots, which are the open records' unless `within` says otherwise.
+pub fn counts_shown(tab: BrowserTab, within: Str = "#plot") -> Counts {
+  [
+    good_turned_away, good_passed,
+    weak_turned_away, weak_passed,
+    unknown_turned_away, unknown_passed,
+  ] = tab.texts(css("{within} .count b")).map(whole_number) else panic("there are six counts")
+
+  Counts {
+    good_turned_away,
+    good_passed,
+    weak_turned_away,
+    weak_passed,
+    unknown_turned_away,
+    unknown_passed,
+  }
+}
+
 pub fn expect_plot(tab: BrowserTab, weights: [Int], bar: Int, given: Allowances = no_allowances) {
   expected = by_hand.six_counts(by_hand.allowed(invent.history(1).open, given), weights, bar)
-  expect tab.texts(css("#plot .count b")) == expected.map(count => "{count}")
-  expect [
-    tab.count(css("#plot .lane-good .dot.good_turned_away")),
-    tab.count(css("#plot .lane-good .dot.good_passed")),
-    tab.count(css("#plot .lane-weak .dot.weak_turned_away")),
-    tab.count(css("#plot .lane-weak .dot.weak_passed")),
-    tab.count(css("#plot .lane-unknown .dot.unknown_turned_away")),
-    tab.count(css("#plot .lane-unknown .dot.unknown_passed")),
-  ].list() == expected
+  expect counts_shown(tab) == expected
+  expect expected == Counts {
+    good_turned_away: tab.count(css("#plot .lane-good .dot.good_turned_away")),
+    good_passed: tab.count(css("#plot .lane-good .dot.good_passed")),
+    weak_turned_away: tab.count(css("#plot .lane-weak .dot.weak_turned_away")),
+    weak_passed: tab.count(css("#plot .lane-weak .dot.weak_passed")),
+    unknown_turned_away: tab.count(css("#plot .lane-unknown .dot.unknown_turned_away")),
+    unknown_passed: tab.count(css("#plot .lane-unknown .dot.unknown_passed")),
+  }
+
   expect tab.texts(css("#plot .bar-line")) == ["Bar {bar}"]
 }
 

@@ -16,7 +16,7 @@ fn tune(tab: BrowserTab) {
 // All that's under the bar's slider after `tune`, worked out from the open records.
 fn beside_the_bar() -> Text {
   counts = by_hand.six_counts(invent.history(1).open, [10, 18, 27, 45], 47)
-  passed = by_hand.percent(counts[1] + counts[3] + counts[5], 600)
+  passed = by_hand.percent(counts.passed(), 600)
   "Passing bar 47 Passes {passed} of candidates. Today passes 38%."
 }
 

@@ -1,6 +1,6 @@
 import test_tabs { BrowserTab, css, open_tab, wait }
-import ../by_hand { evened, todays_weights }
-import ../reading { allowances_shown, expect_plot, weights_shown }
+import ../by_hand { evened, suggested_weights, todays_weights }
+import ../reading { allowances_shown, counts_shown, expect_plot, weights_shown }
 import ../rules/allowances { Allowances, no_allowances }
 import ../rules/invent
 import ../tuning { Control, all_controls, allow, operate }
@@ -8,9 +8,7 @@ import ../tuning { Control, all_controls, allow, operate }
 with test_tabs
 
 fn cost(weights: [Int], bar: Int, per_good: Int, per_weak: Int) -> Int {
-  open = invent.history(1).open
-  per_good * by_hand.turned_away(open, :good, weights, bar)
-    + per_weak * by_hand.passed(open, :weak, weights, bar)
+  by_hand.six_counts(invent.history(1).open, weights, bar).cost(per_good, per_weak)
 }
 
 test "the best bar is the one that costs least, by which mistake is worse" {
@@ -35,8 +33,8 @@ test "a suggestion goes on the sliders, and one Undo takes it off though it was 
   tab = open_tab("/")
   tab.type("Coding weight", "10")
   tab.click("Suggest a scheme")
-  expect weights_shown(tab) == [15, 40, 35, 10]
-  expect_plot(tab, [15, 40, 35, 10], 55)
+  expect weights_shown(tab) == suggested_weights
+  expect_plot(tab, suggested_weights, 55)
 
   tab.click("Suggest a scheme")
   expect tab.is_visible("That's the suggested scheme already.")
@@ -49,7 +47,7 @@ test "Undo puts back the holds too" {
   tab.type("Coding weight", "10")
   tab.click("Hold Coding")
   tab.click("Suggest a scheme")
-  expect_plot(tab, [15, 40, 35, 10], 55)
+  expect_plot(tab, suggested_weights, 55)
   expect tab.count(css(".weight [aria-pressed=true]")) == 0
 
   tab.click("Undo")
@@ -84,7 +82,7 @@ test "a second suggestion replaces the first one's Undo" {
   expect tab.count("Undo") == 1
 
   tab.click("Undo")
-  expect weights_shown(tab) == [15, 40, 35, 10] and tab.value("Passing bar") == "55"
+  expect weights_shown(tab) == suggested_weights and tab.value("Passing bar") == "55"
   expect not tab.is_visible("Undo")
 }
 
@@ -113,7 +111,7 @@ test "advice goes by the allowances and leaves them alone, and so does Undo" {
 
   tab.click("Suggest a scheme")
   expect weights_shown(tab) == [20, 45, 20, 15] and allowances_shown(tab) == evened
-  expect tab.texts(css("#plot .count b")) == ["26", "178", "144", "21", "130", "101"]
+  expect counts_shown(tab).in_order() == [26, 178, 144, 21, 130, 101]
   expect_plot(tab, [20, 45, 20, 15], 55, given: evened)
   expect tab.is_visible(
     "This is the best fit to the open records with your allowances, in steps of 5%."
@@ -201,7 +199,7 @@ test "the suggestion follows which mistake is worse" {
   tab.type("Which mistake is worse?", "Passing a weak one is twice as bad")
   tab.click("Suggest a scheme")
   bar = tab.value("Passing bar").to_int() else panic("the bar is a number")
-  expect cost(weights_shown(tab), bar, 1, 2) < cost([15, 40, 35, 10], 55, 1, 2)
+  expect cost(weights_shown(tab), bar, 1, 2) < cost(suggested_weights, 55, 1, 2)
 }
 
 // All that the page recommends, for each priority, starting from the same weights.

@@ -1,6 +1,6 @@
 import test_tabs { BrowserTab, css, open_blank_tab, open_tab, wait }
 import ../by_hand { evened, todays_weights }
-import ../reading { allowances_shown, expect_plot, weights_shown }
+import ../reading { allowances_shown, counts_shown, expect_plot, weights_shown }
 import ../rules/allowances { Allowances, ForSet, no_allowances }
 import ../tuning { allow, field_for }
 
@@ -114,7 +114,7 @@ test "evening out replaces all twenty, and leaves today's rates, the means and t
   for _ in 0..2 {
     tab.click("Even out the sets")
     expect allowances_shown(tab) == evened and tab.is_visible("4 allowances in use")
-    expect tab.texts(css("#plot .count b")) == ["79", "125", "126", "39", "163", "68"]
+    expect counts_shown(tab).in_order() == [79, 125, 126, 39, 163, 68]
     expect_plot(tab, todays_weights, 58, given: evened)
     expect tab.texts(css("#sets .gauge b")) == ["40%", "38%", "34%", "38%", "43%"]
     expect tab.texts(css("#sets td:nth-child(3)")) == ["45%", "35%", "48%", "18%", "43%"]

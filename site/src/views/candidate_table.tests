@@ -1,22 +1,20 @@
 import test_tabs { BrowserTab, css, open_tab, wait }
-import ../by_hand { todays_weights }
+import ../by_hand { suggested_weights, todays_weights }
 import ../rules/history { peek_at_sealed }
 import ../rules/invent
 import ../tuning { allow }
 
 with test_tabs
 
-const suggested = [15, 40, 35, 10]
-
 test "a candidate's row and dot give their scores, and the row gives what changed" {
   record = invent.history(1).open.first_where(one => {
     one.outcome == :weak
       and by_hand.hundredths(one, todays_weights) < 5800
-      and by_hand.hundredths(one, suggested) >= 5500
+      and by_hand.hundredths(one, suggested_weights) >= 5500
   }) else panic("the suggestion lets someone weak in")
 
   Scores { coding, debugging, design, communication } = record.scores
-  total = by_hand.hundredths(record, suggested)
+  total = by_hand.hundredths(record, suggested_weights)
 
   tab = open_tab("/")
   tab.click("Suggest a scheme")
@@ -44,7 +42,7 @@ test "a filter keeps up with the bar" {
   tab.press("escape")
   for bar in [58, 50] {
     tab.type("Passing bar", "{bar}")
-    lost = by_hand.turned_away(invent.history(1).open, :good, todays_weights, bar)
+    lost = by_hand.six_counts(invent.history(1).open, todays_weights, bar).good_turned_away
     expect tab.has_text(css("#candidates"), "of {lost}")
     expect tab.texts(css("#candidates .decision")) == List.filled(10, "Good, turned away")
   }

@@ -1,17 +1,11 @@
 import test_tabs { BrowserTab, css, open_blank_tab, open_tab }
-import ../by_hand { evened, todays_weights }
+import ../by_hand { evened, suggested_weights, todays_weights }
 import ../reading { allowances_shown, expect_plot }
 import ../rules/allowances { no_allowances }
 import ../rules/history { peek_at_sealed }
 import ../rules/invent
-import ../rules/record { Record }
 
 with test_tabs
-
-fn rate(records: [Record], weights: [Int], bar: Int) -> Text {
-  counts = by_hand.six_counts(records, weights, bar)
-  by_hand.percent(counts[0] + counts[3], counts[..4].sum())
-}
 
 fn save_two(tab: BrowserTab) {
   for step in ["Suggest a scheme", "Save and reveal", "Back to tuning", "Back to today's"] {
@@ -35,19 +29,21 @@ test "the logbook lists each look, the newest first" {
     "<b>Strict Coding 50% · Debugging 10% · Design 15% · Communication 25% · Bar 80 "
       + "Judged as saved: Both are as bad",
     "2",
-    rate(made.open, todays_weights, 80),
-    rate(sealed, todays_weights, 80),
+    by_hand.six_counts(made.open, todays_weights, 80).percent_wrong(),
+    by_hand.six_counts(sealed, todays_weights, 80).percent_wrong(),
     "Worse",
     "Scheme 1 Coding 15% · Debugging 40% · Design 35% · Communication 10% · Bar 55 "
       + "Judged as saved: Both are as bad",
     "1",
-    rate(made.open, [15, 40, 35, 10], 55),
-    rate(sealed, [15, 40, 35, 10], 55),
+    by_hand.six_counts(made.open, suggested_weights, 55).percent_wrong(),
+    by_hand.six_counts(sealed, suggested_weights, 55).percent_wrong(),
     "Better",
   ]
+  today_open = by_hand.six_counts(made.open, todays_weights, 58).percent_wrong()
+  today_sealed = by_hand.six_counts(sealed, todays_weights, 58).percent_wrong()
   expect tab.texts(css("#logbook hgroup p")) == [
-    "Today's scheme gets {rate(made.open, todays_weights, 58)} of the known outcomes wrong in the "
-      + "open records, and {rate(sealed, todays_weights, 58)} in the sealed ones.",
+    "Today's scheme gets {today_open} of the known outcomes wrong in the open records, "
+      + "and {today_sealed} in the sealed ones.",
   ]
 }
 
@@ -55,7 +51,7 @@ test "a saved scheme can be loaded, and its result opened again" {
   tab = open_tab("/")
   save_two(tab)
   tab.click("Load look 1")
-  expect_plot(tab, [15, 40, 35, 10], 55)
+  expect_plot(tab, suggested_weights, 55)
   tab.click("Result of look 2")
   expect tab.texts(css(".which b")) == ["<b>Strict"]
 }
@@ -101,7 +97,7 @@ test "a scheme and a draft from before allowances open with none, and the verdic
   tab.store(:local, "logbook", old_logbook)
   tab.store(:session, "draft", old_scheme)
   tab.visit("/")
-  expect_plot(tab, [15, 40, 35, 10], 55)
+  expect_plot(tab, suggested_weights, 55)
   expect tab.texts(css("#logbook td:nth-child(2), #logbook .badge")) == ["1", "Better"]
 
   tab.click("Saved. See how it did")

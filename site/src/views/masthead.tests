@@ -1,13 +1,13 @@
 import test_tabs { BrowserTab, css, open_tab }
-import ../by_hand { todays_weights }
-import ../reading { expect_plot }
+import ../by_hand { suggested_weights, todays_weights }
+import ../reading { counts_shown, expect_plot }
 import ../rules/invent
 
 with test_tabs
 
 fn expect_fresh_history(tab: BrowserTab, number: Int) {
   expected = by_hand.six_counts(invent.history(number).open, todays_weights, 58)
-  expect tab.texts(css(".count b")) == expected.map(count => "{count}")
+  expect counts_shown(tab, within: "body") == expected
   expect tab.is_visible("400 more records are sealed.")
 }
 
@@ -18,7 +18,7 @@ test "a new history asks before it erases saved schemes" {
   }
 
   expect tab.is_visible("1 look at the sealed records.")
-  expect_plot(tab, [15, 40, 35, 10], 55)
+  expect_plot(tab, suggested_weights, 55)
 
   tab.click("New history")
   tab.click("Start over")

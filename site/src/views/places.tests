@@ -1,7 +1,7 @@
 // The field for places in advice.stet, and what goes by it.
 import test_tabs { BrowserTab, css, open_tab, wait }
 import ../by_hand { evened, todays_weights }
-import ../reading { allowances_shown, expect_plot, sliders }
+import ../reading { allowances_shown, counts_shown, expect_plot, sliders }
 import ../rules/invent
 import ../rules/record { Part, QuestionSet }
 import ../tuning { allow, limit_places }
@@ -9,8 +9,6 @@ import ../tuning { allow, limit_places }
 with test_tabs
 
 fn line(tab: BrowserTab) -> Text { tab.texts(css("#places-filled")).join("") }
-
-fn six_counts(tab: BrowserTab) -> Text { tab.texts(css("#plot .count b")).join(" ") }
 
 // By key, since a pile of toasts can cover a button.
 fn suggested(tab: BrowserTab) -> Text {
@@ -31,8 +29,7 @@ test "the line follows the sliders and the allowances, and is there only while t
 
   tab.click("Clear allowances")
   tab.type("Coding weight", "10")
-  counts = tab.texts(css("#plot .count b")).filter_map(count => count.to_int())
-  filled = F64(counts[1] + counts[3] + counts[5]) / 0.6
+  filled = F64(counts_shown(tab).passed()) / 0.6
   limit_places(tab, "1000")
   expect line(tab) == "Fills about {filled.to_fixed(0)} of 1,000 places"
 
@@ -109,7 +106,8 @@ test "a suggestion keeps within the places and says so, and is as before with no
   tab = open_tab("/")
   limit_places(tab, "450")
   expect sliders(tab) == "50/10/15/25 and bar 58"
-  expect suggested(tab) == "20/45/25/10 and bar 56" and six_counts(tab) == "41 163 145 20 149 82"
+  expect suggested(tab) == "20/45/25/10 and bar 56"
+  expect counts_shown(tab).in_order() == [41, 163, 145, 20, 149, 82]
   expect line(tab) == "Fills about 442 of 450 places"
   expect tab.is_visible("{notice}, in steps of 5%, among schemes that fit 450 places.")
 
@@ -131,7 +129,7 @@ test "a suggestion may fill every place, and its Undo and its notice outlast a c
 
   limit_places(tab, "349")
   expect line(tab) == "Fills about 350 of 349 places, 1 over"
-  expect six_counts(tab) == "63 141 157 8 170 61"
+  expect counts_shown(tab).in_order() == [63, 141, 157, 8, 170, 61]
   expect tab.is_visible(
     "{notice} with your allowances, in steps of 5%, among schemes that fit 350 places."
   )

@@ -20,17 +20,17 @@ test "the headline gives both mistakes, and leaves the unknown out of right and 
   tab.type("Passing bar", "70")
   now = by_hand.six_counts(invent.history(1).open, todays_weights, 70)
   before = by_hand.six_counts(invent.history(1).open, todays_weights, 58)
-  (right, wrong) = (now[1] + now[2], now[0] + now[3])
+  more = now.wrong() - before.wrong()
 
   expect tab.texts(css(".headline h2"))
-    == ["Turns away {now[0]} good candidates and passes {now[3]} weak ones"]
+    == ["Turns away {now.good_turned_away} good candidates and passes {now.weak_passed} weak ones"]
   expect tab.texts(css(".headline p")) == [
-    "That's {right} right and {wrong} wrong, {wrong - before[0] - before[3]} more than today. "
-      + "The {now[4] + now[5]} with no known outcome count as neither.",
+    "That's {now.right()} right and {now.wrong()} wrong, {more} more than today. "
+      + "The {now.unknown()} with no known outcome count as neither.",
   ]
   expect tab.texts(css("#pass-rate")) == [
-    "Passes {by_hand.percent(now[1] + now[3] + now[5], 600)} of candidates. "
-      + "Today passes {by_hand.percent(before[1] + before[3] + before[5], 600)}.",
+    "Passes {by_hand.percent(now.passed(), 600)} of candidates. "
+      + "Today passes {by_hand.percent(before.passed(), 600)}.",
   ]
 }
 
@@ -51,10 +51,10 @@ test "the curves give the mistakes at every bar, and today's has no allowances" 
   for bar in 0..=100 {
     now = by_hand.six_counts(allowed, [10, 18, 27, 45], bar)
     before = by_hand.six_counts(open, todays_weights, bar)
-    lost.push("{bar * 10},{-now[0]}")
-    let_in.push("{bar * 10},{-now[3]}")
-    both.push("{bar * 10},{-now[0] - now[3]}")
-    both_today.push("{bar * 10},{-before[0] - before[3]}")
+    lost.push("{bar * 10},{-now.good_turned_away}")
+    let_in.push("{bar * 10},{-now.weak_passed}")
+    both.push("{bar * 10},{-now.wrong()}")
+    both_today.push("{bar * 10},{-before.wrong()}")
   }
 
   expect line(tab, ".good_turned_away polyline") == lost.join(" ")
@@ -124,9 +124,9 @@ test "the dots and the markers are drawn in the right places" {
   top = tab.texts(css(".rule")).last()?.to_float() else panic("the scale has a top")
   counts = by_hand.six_counts(invent.history(1).open, todays_weights, 58)
   for (kind, count) in [
-    ("good_turned_away", counts[0]),
-    ("weak_passed", counts[3]),
-    ("total", counts[0] + counts[3]),
+    ("good_turned_away", counts.good_turned_away),
+    ("weak_passed", counts.weak_passed),
+    ("total", counts.wrong()),
   ] {
     marker = tab.bounding_box(css(".marker.{kind}"))
     expect (marker.x + marker.width / 2.0 - bar.x - 1.0).abs() < 1.0
@@ -146,11 +146,11 @@ test "the dots and the markers are drawn in the right places" {
 test "each count says what it counts" {
   counts = by_hand.six_counts(invent.history(1).open, todays_weights, 58)
   expect open_tab("/").texts(css(".count")) == [
-    "{counts[0]} good, turned away",
-    "{counts[1]} good, rightly passed",
-    "{counts[2]} weak, rightly turned away",
-    "{counts[3]} weak, passed",
-    "{counts[4]} unknown, turned away",
-    "{counts[5]} unknown, passed",
+    "{counts.good_turned_away} good, turned away",
+    "{counts.good_passed} good, rightly passed",
+    "{counts.weak_turned_away} weak, rightly turned away",
+    "{counts.weak_passed} weak, passed",
+    "{counts.unknown_turned_away} unknown, turned away",
+    "{counts.unknown_passed} unknown, passed",
   ]
 }

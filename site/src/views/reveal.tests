@@ -1,7 +1,7 @@
 import json
 import test_tabs { BrowserTab, css, open_blank_tab, open_tab, wait }
-import ../by_hand { evened, todays_weights }
-import ../reading { allowances_shown, expect_share, weights_shown }
+import ../by_hand { evened, suggested_weights, todays_weights }
+import ../reading { allowances_shown, counts_shown, expect_share, weights_shown }
 import ../rules/history { peek_at_sealed }
 import ../rules/invent
 import ../rules/record { QuestionSet, Record }
@@ -11,12 +11,6 @@ import ../tuning { field_for }
 
 with test_tabs
 
-fn rate(records: [Record], weights: [Int], bar: Int) -> Text {
-  counts = by_hand.six_counts(records, weights, bar)
-  (wrong, known) = (counts[0] + counts[3], counts[..4].sum())
-  "{by_hand.percent(wrong, known)} wrong {wrong} of {known}"
-}
-
 fn save_at_bar(tab: BrowserTab, bar: Int) {
   tab.type("Passing bar", "{bar}")
   tab.click("Save and reveal")
@@ -24,7 +18,7 @@ fn save_at_bar(tab: BrowserTab, bar: Int) {
 
 test "saving a scheme reveals how it did on the sealed records" {
   made = invent.history(1)
-  (sealed, suggested) = (peek_at_sealed(made), [15, 40, 35, 10])
+  sealed = peek_at_sealed(made)
   tab = open_tab("/")
   tab.click("Suggest a scheme")
   expect tab.is_visible("400 more records are sealed.") and tab.count(css(".dot")) == 600
@@ -34,20 +28,24 @@ test "saving a scheme reveals how it did on the sealed records" {
   expect tab.count(css(".reveal .dot")) == 400
   expect tab.texts(css(".which"))
     == ["Debug first · Coding 15% · Debugging 40% · Design 35% · Communication 10% · Bar 55"]
-  counts = by_hand.six_counts(sealed, suggested, 55)
-  expect tab.texts(css(".reveal .count b")) == counts.map(count => "{count}")
-  expect tab.count(css(".reveal .dot.good_turned_away")) == counts[0]
-  expect tab.count(css(".reveal .dot.weak_passed")) == counts[3]
-  expect tab.texts(css(".rate .figure")) == [
-    rate(made.open, todays_weights, 58), rate(made.open, suggested, 55),
-    rate(sealed, todays_weights, 58), rate(sealed, suggested, 55),
+  counts = by_hand.six_counts(sealed, suggested_weights, 55)
+  expect counts_shown(tab, within: ".reveal") == counts
+  expect tab.count(css(".reveal .dot.good_turned_away")) == counts.good_turned_away
+  expect tab.count(css(".reveal .dot.weak_passed")) == counts.weak_passed
+  compared = [
+    by_hand.six_counts(made.open, todays_weights, 58),
+    by_hand.six_counts(made.open, suggested_weights, 55),
+    by_hand.six_counts(sealed, todays_weights, 58),
+    counts,
   ]
+  expect tab.texts(css(".rate .figure"))
+    == compared.map(one => "{one.percent_wrong()} wrong {one.wrong()} of {one.known()}")
 
   var mended = 0, broken = 0
   for record in sealed {
     if record.outcome == :unknown { continue }
     was_right = (by_hand.hundredths(record, todays_weights) >= 5800) == (record.outcome == :good)
-    is_right = (by_hand.hundredths(record, suggested) >= 5500) == (record.outcome == :good)
+    is_right = (by_hand.hundredths(record, suggested_weights) >= 5500) == (record.outcome == :good)
     if is_right and not was_right { mended += 1 }
     if was_right and not is_right { broken += 1 }
   }
@@ -65,8 +63,8 @@ test "after a look, the sliders and the suggestion still go by the open records 
   expect tab.is_visible("It does worse than today's scheme")
   tab.press("escape")
   tab.click("Suggest a scheme")
-  expected = by_hand.six_counts(invent.history(1).open, [15, 40, 35, 10], 55)
-  expect tab.texts(css(".count b")) == expected.map(count => "{count}")
+  expected = by_hand.six_counts(invent.history(1).open, suggested_weights, 55)
+  expect counts_shown(tab, within: "body") == expected
 }
 
 test "each new scheme is another look, but the same one again isn't" {
@@ -141,8 +139,8 @@ test "a gain that doesn't carry over to the sealed records isn't called a gain" 
   expect tab.is_visible("It's too close to call")
   counts = by_hand.six_counts(peek_at_sealed(invent.history(1)), todays_weights, 50)
   yours = ".rates > :last-child .rate:last-child"
-  expect_share(tab, "{yours} .good_turned_away", counts[0], counts[..4].sum())
-  expect_share(tab, "{yours} .weak_passed", counts[3], counts[..4].sum())
+  expect_share(tab, "{yours} .good_turned_away", counts.good_turned_away, counts.known())
+  expect_share(tab, "{yours} .weak_passed", counts.weak_passed, counts.known())
 
   tab.click("Close")
   expect tab.texts(css("#logbook .badge")) == ["Too close"]
@@ -266,8 +264,7 @@ test "whatever is saved, the figures beside its verdict bear it out" (
   yours =
     by_hand.six_counts(by_hand.allowed(sealed, draft.allowances), weights_shown(tab), draft.bar)
   todays = by_hand.six_counts(sealed, todays_weights, 58)
-  cost = per_good * yours[0] + per_weak * yours[3]
-  cost_today = per_good * todays[0] + per_weak * todays[3]
+  (cost, cost_today) = (yours.cost(per_good, per_weak), todays.cost(per_good, per_weak))
 
   // Where both mistakes are as bad, the number wrong is the cost.
   expected: List<Int> = if saved_with == :balanced { [] } else { [cost, cost_today] }
@@ -358,7 +355,7 @@ test "the sealed records meet the allowances as they were saved, and don't chang
   expect tab.texts(css(".reveal .allowed")) == [listed]
   expect tab.is_visible("It holds up on cases it never saw")
   expect tab.has_text(css(".why"), "mends 53 of today's mistakes and makes 10 new ones.")
-  expect tab.texts(css(".reveal .count b")) == ["25", "101", "100", "29", "85", "60"]
+  expect counts_shown(tab, within: ".reveal").in_order() == [25, 101, 100, 29, 85, 60]
   expect tab.count(css(".reveal .dot.good_turned_away")) == 25
   expect tab.count(css(".reveal .dot.weak_passed")) == 29
   expect tab.texts(css(".set-rates th"))[1..].list() == QuestionSet.all.map(set => "{set.label}")

@@ -1,5 +1,5 @@
 import test_tabs { css, open_tab }
-import ../by_hand { todays_weights }
+import ../by_hand { suggested_weights, todays_weights }
 import ../reading { expect_share }
 import ../rules/invent
 import ../rules/samples { flat }
@@ -12,16 +12,16 @@ test "each question set shows its own pass rate and mistakes" {
   var cells = List<Text>(), rates = List<(F64, Text, Text)>()
   for set in QuestionSet.all {
     records = invent.history(1).open.filter(record => record.question_set == set)
-    now = by_hand.six_counts(records, [15, 40, 35, 10], 55)
-    passed = now[1] + now[3] + now[5]
+    now = by_hand.six_counts(records, suggested_weights, 55)
+    passed = now.passed()
     passed_today = records.count(record => by_hand.hundredths(record, todays_weights) >= 5800)
     percent = by_hand.percent(passed, records.size)
     cells.extend([
       set.label,
       "{percent} {passed} of {records.size}",
       by_hand.percent(passed_today, records.size),
-      "{now[0]}",
-      "{now[3]}",
+      "{now.good_turned_away}",
+      "{now.weak_passed}",
     ])
     row = "#sets tbody tr:nth-of-type({Int(set) + 1})"
     expect_share(tab, "{row} .meter i:first-child", passed, records.size)
