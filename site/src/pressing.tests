@@ -1,13 +1,11 @@
 // What press.stet counts as a press, and so as asking for a change.
 import test_tabs { BrowserTab, css, open_blank_tab, open_tab, wait }
-import ./reading { allowances_shown, expect_plot, sliders, weights_shown }
+import ./by_hand { suggested_weights, todays_weights }
+import ./reading { SchemeShown, expect_plot, expect_sliders, places_line, scheme_shown }
 import ./rules/record { Part }
 import ./tuning { all_controls, allow, field_for, limit_places, open_laptop, target_of }
 
 with test_tabs
-
-const todays = "50/10/15/25 and bar 58"
-const suggested = "15/40/35/10 and bar 55"
 
 fn open_phone() -> BrowserTab {
   tab = open_blank_tab()
@@ -42,11 +40,11 @@ test "a swipe up from a slider scrolls, and leaves a suggestion and its Undo" {
   tab.tap("Suggest a scheme")
   for (slider, slip) in [("Coding weight", 0.0), ("Passing bar", 0.0), ("Coding weight", 1.0)] {
     expect swipe(tab, slider, 0.8, [(slip, 0.0), (slip, -80.0)])
-    expect sliders(tab) == suggested
+    expect_sliders(tab, suggested_weights, 55)
   }
 
   tab.tap("Undo")
-  expect sliders(tab) == todays
+  expect_sliders(tab, todays_weights, 58)
 }
 
 // All that a finger can slide.
@@ -74,7 +72,8 @@ test "a scroll changes nothing, wherever it starts and however it wobbles" {
   for index, target in slidable() + buttons {
     (across, down) = if index % 2 == 0 { (0.8, -60.0) } else { (0.15, 60.0) }
     expect swipe(tab, target, across, wobble + [(wobble.last()?.0 else 0.0, down)])
-    expect sliders(tab) == suggested and tab.is_visible("Undo")
+    expect_sliders(tab, suggested_weights, 55)
+    expect tab.is_visible("Undo")
     expect tab.is_visible("No allowances in use") and tab.stored(:local, "logbook") is none
   }
 }
@@ -89,7 +88,8 @@ test "a pinch changes nothing" {
     tab.finger_down(target, 200.0, 15.0, finger: 2)
     tab.finger_move(target, 60.0, 15.0)
     for finger in [2, 1] { tab.finger_up(finger: finger) }
-    expect sliders(tab) == suggested and tab.is_visible("Undo")
+    expect_sliders(tab, suggested_weights, 55)
+    expect tab.is_visible("Undo")
   }
 }
 
@@ -113,9 +113,9 @@ test "a tap on a slider finishes an entry, and a weight can be dragged to its en
   tab = open_phone()
   tab.type("Places", "500")
   expect not swipe(tab, "Passing bar", 0.557, []) and tab.value("Passing bar") == "56"
-  expect tab.texts(css("#places-filled")) == ["Fills about 452 of 500 places"]
+  expect places_line(tab) == "Fills about 452 of 500 places"
   expect not swipe(tab, "Coding weight", 0.5, [(170.0, 0.0)])
-  expect sliders(tab) == "100/0/0/0 and bar 56"
+  expect_sliders(tab, [100, 0, 0, 0], 56)
 }
 
 type Way = click | tap | drag
@@ -137,8 +137,8 @@ fn press_on(tab: BrowserTab, target: Str, way: Way) {
 
 // The counts and the line about places go by what the fields show.
 fn expect_in_force(tab: BrowserTab) {
-  bar = tab.value("Passing bar").to_int() else panic("the bar is a number")
-  expect_plot(tab, weights_shown(tab), bar, given: allowances_shown(tab))
+  scheme = scheme_shown(tab)
+  expect_plot(tab, scheme.weights, scheme.bar, given: scheme.allowances)
   if tab.value("Places") == "" {
     expect tab.count(css("#places-filled")) == 0
   } else {
@@ -190,23 +190,27 @@ test "refused places stop the press that finished them, and no later one" {
   expect tab.is_visible(
     "Places has to be blank or a whole number from 1 to 1000, so it's still 450."
   )
-  expect tab.value("Places") == "450" and sliders(tab) == todays
+  expect tab.value("Places") == "450"
+  expect_sliders(tab, todays_weights, 58)
   tab.click("Suggest a scheme")
-  expect sliders(tab) == "20/45/25/10 and bar 56"
+  expect_sliders(tab, [20, 45, 25, 10], 56)
 
   limit_places(tab, "x")
   tab.click("Save and reveal")
   expect tab.has_text(css(".look"), "This first look was blind.")
 }
 
-// All that a press could change, cheaply enough to read after each one.
-fn state(tab: BrowserTab) -> List<Text?> {
-  [
-    tab.stored(:session, "draft"),
-    tab.stored(:local, "logbook"),
-    tab.texts(css(".slider .value, .weight:has([aria-pressed=true]) label")).join(" "),
-    "{tab.count(css("dialog"))} dialogs, {tab.count(css("button", text: "Undo"))} Undo",
-  ]
+// All that a press could change.
+data Snapshot { scheme: SchemeShown, draft: Text?, logbook: Text?, dialogs: Int, undos: Int }
+
+fn snapshot(tab: BrowserTab) -> Snapshot {
+  Snapshot {
+    scheme: scheme_shown(tab),
+    draft: tab.stored(:session, "draft"),
+    logbook: tab.stored(:local, "logbook"),
+    dialogs: tab.count(css("dialog")),
+    undos: tab.count(css("button", text: "Undo")),
+  }
 }
 
 // Each control would now change something. The window is tall enough that no notice covers one.
@@ -232,11 +236,11 @@ test "no press that finishes a refused entry changes the scheme or takes a look"
     all_controls().filter(control => control is not :priority(_) | :allowance(_) | :places(_))
   all = tuning.map(control => target_of(control).0) + ["Save and reveal", "New history"]
   tab = open_with_everything_on_offer()
-  before = state(tab)
+  before = snapshot(tab)
   for target in if way == :drag { slidable() } else { all } {
     tab.type(field, "x")
     press_on(tab, target, way)
-    expect state(tab) == before and tab.value(field) != "x"
+    expect snapshot(tab) == before and tab.value(field) != "x"
     dismiss_reason(tab)
   }
 }
@@ -251,12 +255,12 @@ test "however an entry was refused, the next press works" {
     css("#best-bar"), "Suggest a scheme", "Coding weight", css("#plot"), "Save and reveal",
   ]
   for target in targets {
-    before = state(tab)
+    before = snapshot(tab)
     tab.type("Places", "x")
     if finish == :press { press_on(tab, target, way) } else { tab.press(finish.name) }
-    expect state(tab) == before
+    expect snapshot(tab) == before
     press_on(tab, target, way)
-    expect state(tab) != before
+    expect snapshot(tab) != before
   }
 }
 
@@ -309,12 +313,13 @@ test "a double click on either answer to New history is just that answer" {
   limit_places(tab, "450")
   for step in ["Suggest a scheme", "New history"] { tab.click(step) }
   tab.double_click("Cancel")
-  expect sliders(tab) == "20/45/25/10 and bar 56" and tab.is_visible("Undo")
+  expect_sliders(tab, [20, 45, 25, 10], 56)
+  expect tab.is_visible("Undo")
 
   tab.click("New history")
   tab.double_click("Start over")
   expect tab.is_visible("This is history 2. Its clients reward different things.")
-  expect sliders(tab) == todays
+  expect_sliders(tab, todays_weights, 58)
 }
 
 // The second tap lands a little off, on whatever has come to be there.
@@ -328,8 +333,9 @@ fn double_tap(tab: BrowserTab, target: Str) {
   tab.finger_up()
 }
 
-// Returns what she's left with, and checks that a later press works.
-fn after_closing(button: Str, width: Int, way: Way, is_double: Bool) -> List<Text?> {
+// Returns what she's left with and the button that has the focus, and checks that a later press
+// works.
+fn after_closing(button: Str, width: Int, way: Way, is_double: Bool) -> (Snapshot, List<Text>) {
   tab = open_tab("/", browser: if is_double { "double" } else { "single" })
   tab.resize(width, 768)
   tab.type("Passing bar", "60")
@@ -347,7 +353,7 @@ fn after_closing(button: Str, width: Int, way: Way, is_double: Bool) -> List<Tex
   }
 
   expect tab.count(css("dialog")) == 0
-  left = state(tab) + [tab.texts(css("button:focus")).join("")]
+  left = (snapshot(tab), tab.texts(css("button:focus")))
 
   wait(1s)
   press_on(tab, css("#plot"), way)
@@ -372,12 +378,12 @@ test "Ctrl+Z after a suggestion leaves the places, in the field and in force" {
   tab.click("Back to today's")
   for _ in 0..2 {
     expect tab.value("Places") == "450"
-    expect tab.texts(css("#places-filled")) == ["Fills about 377 of 450 places"]
+    expect places_line(tab) == "Fills about 377 of 450 places"
     tab.reload()
   }
 
   tab.click("Suggest a scheme")
-  expect sliders(tab) == "20/45/25/10 and bar 56"
+  expect_sliders(tab, [20, 45, 25, 10], 56)
 }
 
 test "whatever Ctrl+Z and its redo have done, Enter or a press leaves the fields in force" {

@@ -46,14 +46,19 @@ pub fn expect_plot(tab: BrowserTab, weights: [Int], bar: Int, given: Allowances 
 }
 
 pub fn weights_shown(tab: BrowserTab) -> List<Int> {
-  sliders =
-    ["Coding", "Debugging", "Design", "Communication"].map(label => tab.value("{label} weight"))
-  expect tab.texts(css(".weight .value")) == sliders.map(value => "{value}%")
-  sliders.filter_map(value => value.to_int())
+  weights = Part.all.map(part => whole_number(tab.value("{part.label} weight")))
+  expect tab.texts(css(".weight .value")) == weights.map(weight => "{weight}%")
+  weights
 }
 
-pub fn sliders(tab: BrowserTab) -> Text {
-  "{weights_shown(tab).map(weight => "{weight}").join("/")} and bar {tab.value("Passing bar")}"
+pub fn bar_shown(tab: BrowserTab) -> Int {
+  bar = whole_number(tab.value("Passing bar"))
+  expect tab.texts(css(".bar .value")) == ["{bar}"]
+  bar
+}
+
+pub fn expect_sliders(tab: BrowserTab, weights: [Int], bar: Int) {
+  expect weights_shown(tab) == weights and bar_shown(tab) == bar
 }
 
 pub fn allowances_shown(tab: BrowserTab) -> Allowances {
@@ -67,6 +72,21 @@ pub fn allowances_shown(tab: BrowserTab) -> Allowances {
 
   shown
 }
+
+pub data SchemeShown { weights: List<Int>, bar: Int, held: List<Text>, allowances: Allowances }
+
+// The whole scheme and its holds, to compare before and after a step.
+pub fn scheme_shown(tab: BrowserTab) -> SchemeShown {
+  SchemeShown {
+    weights: weights_shown(tab),
+    bar: bar_shown(tab),
+    held: tab.texts(css(".weight:has([aria-pressed=true]) label")),
+    allowances: allowances_shown(tab),
+  }
+}
+
+// The line beside the Places field, which is empty while there's no limit.
+pub fn places_line(tab: BrowserTab) -> Text { tab.texts(css("#places-filled")).join("") }
 
 // The number in an element's only style, such as the width of a bar.
 pub fn styled(tab: BrowserTab, selector: Str) -> F64 {

@@ -89,3 +89,6 @@ pub fn limit_places(tab: BrowserTab, typed: Str) {
   tab.type("Places", typed)
   tab.press("enter")
 }
+
+// A pile of toasts can cover the button, but doesn't stop a key.
+pub fn suggest_by_key(tab: BrowserTab) { tab.press_in("Suggest a scheme", "enter") }

@@ -1,7 +1,10 @@
 import test_tabs { BrowserTab, css, open_tab, wait }
 import ../by_hand { evened, suggested_weights, todays_weights }
-import ../reading { allowances_shown, counts_shown, expect_plot, weights_shown }
-import ../rules/allowances { Allowances, no_allowances }
+import ../reading {
+  SchemeShown, allowances_shown, bar_shown, counts_shown, expect_plot, expect_sliders, scheme_shown,
+  weights_shown,
+}
+import ../rules/allowances { no_allowances }
 import ../rules/invent
 import ../tuning { Control, all_controls, allow, operate }
 
@@ -22,7 +25,7 @@ test "the best bar is the one that costs least, by which mistake is worse" {
     tab.type("Passing bar", "0")
     tab.type("Which mistake is worse?", choice)
     tab.click(css("#best-bar"))
-    bar = tab.value("Passing bar").to_int() else panic("the bar is a number")
+    bar = bar_shown(tab)
     costs = List.filled_by(101, other => cost([10, 18, 27, 45], other, per_good, per_weak))
     expect costs.min() == costs[bar]
     expect tab.is_disabled("Best bar for these weights: {bar}")
@@ -51,7 +54,7 @@ test "Undo puts back the holds too" {
   expect tab.count(css(".weight [aria-pressed=true]")) == 0
 
   tab.click("Undo")
-  expect weights_shown(tab) == [10, 18, 27, 45] and tab.value("Passing bar") == "58"
+  expect_sliders(tab, [10, 18, 27, 45], 58)
   expect tab.count(css(".weight [aria-pressed=true]")) == 1 and tab.is_disabled("Coding weight")
 }
 
@@ -78,11 +81,11 @@ test "a second suggestion replaces the first one's Undo" {
   tab.click("Suggest a scheme")
   tab.type("Which mistake is worse?", "Passing a weak one is twice as bad")
   tab.click("Suggest a scheme")
-  expect weights_shown(tab) == [20, 45, 25, 10] and tab.value("Passing bar") == "56"
+  expect_sliders(tab, [20, 45, 25, 10], 56)
   expect tab.count("Undo") == 1
 
   tab.click("Undo")
-  expect weights_shown(tab) == suggested_weights and tab.value("Passing bar") == "55"
+  expect_sliders(tab, suggested_weights, 55)
   expect not tab.is_visible("Undo")
 }
 
@@ -118,12 +121,12 @@ test "advice goes by the allowances and leaves them alone, and so does Undo" {
   )
 
   tab.click("Undo")
-  expect weights_shown(tab) == todays_weights and tab.value("Passing bar") == "58"
+  expect_sliders(tab, todays_weights, 58)
   expect allowances_shown(tab) == evened
 
   for step in ["Suggest a scheme", "Clear allowances"] { tab.click(step) }
   expect not tab.is_visible("Undo") and allowances_shown(tab) == no_allowances
-  expect weights_shown(tab) == [20, 45, 20, 15] and tab.value("Passing bar") == "55"
+  expect_sliders(tab, [20, 45, 20, 15], 55)
 }
 
 test "an allowance that's put back doesn't offer Undo again" {
@@ -136,22 +139,11 @@ test "an allowance that's put back doesn't offer Undo again" {
   }
 }
 
-data Shown { weights: List<Int>, bar: Text, held: List<Text>, allowances: Allowances }
-
-fn shown(tab: BrowserTab) -> Shown {
-  Shown {
-    weights: weights_shown(tab),
-    bar: tab.value("Passing bar"),
-    held: tab.texts(css(".weight:has([aria-pressed=true]) label")),
-    allowances: allowances_shown(tab),
-  }
-}
-
 type Step = tune(Control) | save | new_history
 
 // `undoes_to` is what an Undo should put back, by the rule in README.md, if there should be one.
-fn take_step(tab: BrowserTab, step: Step, edit undoes_to: Shown?) {
-  before = shown(tab)
+fn take_step(tab: BrowserTab, step: Step, edit undoes_to: SchemeShown?) {
+  before = scheme_shown(tab)
   match step {
     :save => for target in [css(".save-row button"), "Close"] { tab.click(target) }
     :new_history => {
@@ -161,7 +153,7 @@ fn take_step(tab: BrowserTab, step: Step, edit undoes_to: Shown?) {
     }
     :tune(control) => {
       if not operate(tab, control) { return }
-      after = shown(tab)
+      after = scheme_shown(tab)
       if control == :undo { expect undoes_to == after }
       if control is :suggest | :best_bar { expect after.allowances == before.allowances }
       if control is :places(_) { expect after == before }
@@ -186,20 +178,19 @@ test "whatever she does, Undo is offered only while it would take back nothing b
   ]
 
   tab = open_tab("/")
-  var undoes_to: Shown? = none
+  var undoes_to: SchemeShown? = none
   for step in steps { take_step(tab, step, edit undoes_to) }
 
-  last = shown(tab)
+  last = scheme_shown(tab)
   tab.reload()
-  expect shown(tab) == Shown { ..last, held: [] } and not tab.is_visible("Undo")
+  expect scheme_shown(tab) == SchemeShown { ..last, held: [] } and not tab.is_visible("Undo")
 }
 
 test "the suggestion follows which mistake is worse" {
   tab = open_tab("/")
   tab.type("Which mistake is worse?", "Passing a weak one is twice as bad")
   tab.click("Suggest a scheme")
-  bar = tab.value("Passing bar").to_int() else panic("the bar is a number")
-  expect cost(weights_shown(tab), bar, 1, 2) < cost(suggested_weights, 55, 1, 2)
+  expect cost(weights_shown(tab), bar_shown(tab), 1, 2) < cost(suggested_weights, 55, 1, 2)
 }
 
 // All that the page recommends, for each priority, starting from the same weights.

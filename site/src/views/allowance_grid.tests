@@ -6,14 +6,16 @@ import ../tuning { allow, field_for }
 
 with test_tabs
 
-fn passes(tab: BrowserTab) -> List<Text> { tab.texts(css("#sets .gauge small")) }
+fn passes_shown(tab: BrowserTab) -> List<Text> { tab.texts(css("#sets .gauge small")) }
 
 test "an allowance moves its own set's row, and no other" {
   tab = open_tab("/")
   before = tab.texts(css("#sets tbody tr"))
   allow(tab, :rate_limiter, :coding, "20")
   after = tab.texts(css("#sets tbody tr"))
-  expect passes(tab)[2] == "86 of 105" and after[..2] == before[..2] and after[3..] == before[3..]
+  expect passes_shown(tab)[2] == "86 of 105"
+    and after[..2] == before[..2]
+    and after[3..] == before[3..]
   expect_plot(tab, todays_weights, 58, given: no_allowances.replacing(:rate_limiter, :coding, 20))
 
   tab.click("Clear allowances")
@@ -29,14 +31,16 @@ test "a bad entry is refused with a reason, and a blank is 0" {
   for typed in ["21", "-21", "2.5", "x"] {
     expect not tab.is_visible(reason)
     allow(tab, :ride_matcher, :coding, typed)
-    expect tab.is_visible(reason) and tab.value(field) == "10" and passes(tab)[3] == "43 of 114"
+    expect tab.is_visible(reason)
+      and tab.value(field) == "10"
+      and passes_shown(tab)[3] == "43 of 114"
     wait(11s)
   }
 
   // The second blank changes nothing, and still reads 0.
   for _ in 0..2 {
     allow(tab, :ride_matcher, :coding, "")
-    expect tab.value(field) == "0" and passes(tab)[3] == "21 of 114"
+    expect tab.value(field) == "0" and passes_shown(tab)[3] == "21 of 114"
     expect tab.count(css(".toast")) == 0
   }
 }
@@ -48,10 +52,10 @@ test "an entry waits until it's finished, and Tab goes through every cell in ord
   tab.focus(field_for(:chat_server, :coding))
   for set in QuestionSet.all {
     for part in Part.all {
-      (points, before) = (4 * Int(set) + Int(part) - 20, passes(tab))
+      (points, before) = (4 * Int(set) + Int(part) - 20, passes_shown(tab))
       expect tab.is_focused(field_for(set, part))
       tab.type(field_for(set, part), "{points}")
-      expect passes(tab) == before
+      expect passes_shown(tab) == before
       tab.press("tab")
       expected = expected.replacing(set, part, points)
     }
@@ -101,13 +105,13 @@ test "a tab keeps its own allowances over a reload" {
   expect allowances_shown(second) == no_allowances.replacing(:chat_server, :design, -9)
 }
 
-fn means(tab: BrowserTab) -> List<Text> {
+fn means_shown(tab: BrowserTab) -> List<Text> {
   tab.texts(css(".allowance small")).chunks(4).map(row => row.join("/").replace("mean ", ""))
 }
 
 test "evening out replaces all twenty, and leaves today's rates, the means and the hints" {
   tab = open_tab("/")
-  (before, hints) = (means(tab), tab.texts(css(".weight small")))
+  (before, hints) = (means_shown(tab), tab.texts(css(".weight small")))
   expect before == ["55/55/64/56", "55/42/56/55", "64/53/53/52", "46/53/53/52", "54/56/57/56"]
 
   allow(tab, :seat_booking, :design, "5")
@@ -118,7 +122,7 @@ test "evening out replaces all twenty, and leaves today's rates, the means and t
     expect_plot(tab, todays_weights, 58, given: evened)
     expect tab.texts(css("#sets .gauge b")) == ["40%", "38%", "34%", "38%", "43%"]
     expect tab.texts(css("#sets td:nth-child(3)")) == ["45%", "35%", "48%", "18%", "43%"]
-    expect means(tab) == before and tab.texts(css(".weight small")) == hints
+    expect means_shown(tab) == before and tab.texts(css(".weight small")) == hints
     expect not tab.is_visible("Undo")
   }
 }
@@ -140,7 +144,7 @@ test "a new history clears the allowances, and is evened out by its own records"
   expect allowances_shown(tab) == no_allowances
 
   tab.click("Even out the sets")
-  expect means(tab)[3].starts_with("48/")
+  expect means_shown(tab)[3].starts_with("48/")
   expect allowances_shown(tab) == Allowances {
     chat_server: ForSet { design: -7 },
     log_parser: ForSet { debugging: 15 },
@@ -148,7 +152,8 @@ test "a new history clears the allowances, and is evened out by its own records"
   }
 
   for step in ["New history", "Even out the sets"] { tab.click(step) }
-  expect means(tab)[3].starts_with("48/") and tab.value(field_for(:ride_matcher, :coding)) == "6"
+  expect means_shown(tab)[3].starts_with("48/")
+    and tab.value(field_for(:ride_matcher, :coding)) == "6"
 }
 
 test "all twenty fields are in sight on a phone, and one can be tapped and typed in" {

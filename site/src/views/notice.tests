@@ -1,6 +1,7 @@
 // Where the notice of a suggestion in advice.stet lies.
 import test_tabs { BrowserTab, css, wait }
-import ../reading { sliders }
+import ../by_hand { suggested_weights, todays_weights }
+import ../reading { expect_sliders }
 import ../rules/record { Part, QuestionSet }
 import ../tuning { allow, limit_places, open_laptop }
 
@@ -15,7 +16,7 @@ test "the notice leaves Best bar in reach, out to its right end" {
   expect not tab.bounding_box(css(".toast")).overlaps(button)
   tab.point_at(css("#best-bar"), button.width - 4.0, button.height / 2.0)
   tab.click(css("#best-bar"))
-  expect sliders(tab) == "15/40/35/10 and bar 52"
+  expect_sliders(tab, suggested_weights, 52)
 }
 
 test "the notice leaves Back to tuning in reach, and outlasts the result" {
@@ -27,7 +28,7 @@ test "the notice leaves Back to tuning in reach, and outlasts the result" {
   tab.click("Back to tuning")
   expect not tab.is_visible(css(".reveal"))
   tab.click("Undo")
-  expect sliders(tab) == "50/10/15/25 and bar 58"
+  expect_sliders(tab, todays_weights, 58)
 }
 
 fn expect_nothing_covered(tab: BrowserTab) {

@@ -1,40 +1,34 @@
 // The field for places in advice.stet, and what goes by it.
-import test_tabs { BrowserTab, css, open_tab, wait }
-import ../by_hand { evened, todays_weights }
-import ../reading { allowances_shown, counts_shown, expect_plot, sliders }
+import test_tabs { css, open_tab, wait }
+import ../by_hand { evened, suggested_weights, todays_weights }
+import ../reading {
+  allowances_shown, bar_shown, counts_shown, expect_plot, expect_sliders, places_line,
+}
 import ../rules/invent
 import ../rules/record { Part, QuestionSet }
-import ../tuning { allow, limit_places }
+import ../tuning { allow, limit_places, suggest_by_key }
 
 with test_tabs
 
-fn line(tab: BrowserTab) -> Text { tab.texts(css("#places-filled")).join("") }
-
-// By key, since a pile of toasts can cover a button.
-fn suggested(tab: BrowserTab) -> Text {
-  tab.press_in("Suggest a scheme", "enter")
-  sliders(tab)
-}
-
 test "the line follows the sliders and the allowances, and is there only while there's a limit" {
   tab = open_tab("/")
-  expect tab.value("Places") == "" and line(tab) == ""
+  expect tab.value("Places") == "" and places_line(tab) == ""
 
   // Today's scheme passes 226 of the 600, and 232 once they're evened out.
   limit_places(tab, "377")
-  expect line(tab) == "Fills about 377 of 377 places"
+  expect places_line(tab) == "Fills about 377 of 377 places"
   expect_plot(tab, todays_weights, 58)
   tab.click("Even out the sets")
-  expect line(tab) == "Fills about 387 of 377 places, 10 over"
+  expect places_line(tab) == "Fills about 387 of 377 places, 10 over"
 
   tab.click("Clear allowances")
   tab.type("Coding weight", "10")
   filled = F64(counts_shown(tab).passed()) / 0.6
   limit_places(tab, "1000")
-  expect line(tab) == "Fills about {filled.to_fixed(0)} of 1,000 places"
+  expect places_line(tab) == "Fills about {filled.to_fixed(0)} of 1,000 places"
 
   limit_places(tab, " ")
-  expect tab.value("Places") == "" and line(tab) == ""
+  expect tab.value("Places") == "" and places_line(tab) == ""
 }
 
 test "bar 0 fills every place and bar 100 none, and a bad entry is refused with a reason" {
@@ -45,23 +39,23 @@ test "bar 0 fills every place and bar 100 none, and a bad entry is refused with 
 
   limit_places(tab, "400")
   tab.type("Passing bar", "0")
-  expect line(tab) == "Fills about 1,000 of 400 places, 600 over"
+  expect places_line(tab) == "Fills about 1,000 of 400 places, 600 over"
   tab.type("Passing bar", "100")
   for typed in ["0", "1001", "2.5", "x"] {
     wait(11s)
     expect tab.count(css(".toast")) == 0
     limit_places(tab, typed)
     expect tab.is_visible("{rule}, so it's still 400.") and tab.is_focused("Places")
-    expect tab.value("Places") == "400" and line(tab) == "Fills about 0 of 400 places"
+    expect tab.value("Places") == "400" and places_line(tab) == "Fills about 0 of 400 places"
   }
 }
 
 test "an entry waits until it's finished" {
   tab = open_tab("/")
   tab.type("Places", "+400")
-  expect line(tab) == ""
+  expect places_line(tab) == ""
   tab.press("tab")
-  expect tab.value("Places") == "400" and line(tab) == "Fills about 377 of 400 places"
+  expect tab.value("Places") == "400" and places_line(tab) == "Fills about 377 of 400 places"
 }
 
 test "a tab keeps its own places over a reload, and a damaged number is no limit" {
@@ -75,7 +69,7 @@ test "a tab keeps its own places over a reload, and a damaged number is no limit
 
   first.store(:session, "places", "0")
   first.reload()
-  expect first.value("Places") == "" and line(first) == ""
+  expect first.value("Places") == "" and places_line(first) == ""
 }
 
 test "the best bar is the best of those that fit" {
@@ -84,7 +78,7 @@ test "the best bar is the best of those that fit" {
     limit_places(tab, typed)
     tab.click("Best bar for these weights: {bar}")
     expect_plot(tab, todays_weights, bar)
-    expect not line(tab).contains("over")
+    expect not places_line(tab).contains("over")
   }
 }
 
@@ -96,7 +90,7 @@ test "if no bar fits, the best is 100, where the scheme is still over" {
   tab.click("Best bar for these weights: 100")
   filled = (F64(invent.history(1).open.count(r => r.scores.coding >= 80)) / 0.6).round()
   expect tab.value("Passing bar") == "100"
-  expect line(tab)
+  expect places_line(tab)
     == "Fills about {filled.to_fixed(0)} of 50 places, {(filled - 50.0).to_fixed(0)} over"
 }
 
@@ -105,18 +99,22 @@ const notice = "This is the best fit to the open records"
 test "a suggestion keeps within the places and says so, and is as before with no limit" {
   tab = open_tab("/")
   limit_places(tab, "450")
-  expect sliders(tab) == "50/10/15/25 and bar 58"
-  expect suggested(tab) == "20/45/25/10 and bar 56"
+  expect_sliders(tab, todays_weights, 58)
+  suggest_by_key(tab)
+  expect_sliders(tab, [20, 45, 25, 10], 56)
   expect counts_shown(tab).in_order() == [41, 163, 145, 20, 149, 82]
-  expect line(tab) == "Fills about 442 of 450 places"
+  expect places_line(tab) == "Fills about 442 of 450 places"
   expect tab.is_visible("{notice}, in steps of 5%, among schemes that fit 450 places.")
 
   limit_places(tab, "")
-  expect line(tab) == "" and suggested(tab) == "15/40/35/10 and bar 55"
+  expect places_line(tab) == ""
+  suggest_by_key(tab)
+  expect_sliders(tab, suggested_weights, 55)
   expect tab.is_visible("{notice}, in steps of 5%.")
 
   limit_places(tab, "1000")
-  expect suggested(tab) == "15/40/35/10 and bar 55"
+  suggest_by_key(tab)
+  expect_sliders(tab, suggested_weights, 55)
   expect tab.is_visible("That's the suggested scheme already, among schemes that fit 1,000 places.")
 }
 
@@ -124,27 +122,32 @@ test "a suggestion may fill every place, and its Undo and its notice outlast a c
   tab = open_tab("/")
   tab.click("Even out the sets")
   limit_places(tab, "350")
-  expect suggested(tab) == "25/50/25/0 and bar 59" and allowances_shown(tab) == evened
-  expect line(tab) == "Fills about 350 of 350 places"
+  suggest_by_key(tab)
+  expect_sliders(tab, [25, 50, 25, 0], 59)
+  expect allowances_shown(tab) == evened
+  expect places_line(tab) == "Fills about 350 of 350 places"
 
   limit_places(tab, "349")
-  expect line(tab) == "Fills about 350 of 349 places, 1 over"
+  expect places_line(tab) == "Fills about 350 of 349 places, 1 over"
   expect counts_shown(tab).in_order() == [63, 141, 157, 8, 170, 61]
   expect tab.is_visible(
     "{notice} with your allowances, in steps of 5%, among schemes that fit 350 places."
   )
 
   tab.click("Undo")
-  expect sliders(tab) == "50/10/15/25 and bar 58" and tab.value("Places") == "349"
+  expect_sliders(tab, todays_weights, 58)
+  expect tab.value("Places") == "349"
 }
 
 test "a suggestion within the places follows which mistake is worse" {
   tab = open_tab("/")
   tab.click("Even out the sets")
   tab.type("Which mistake is worse?", "Losing a good one is twice as bad")
-  expect suggested(tab) == "5/55/30/10 and bar 53"
+  suggest_by_key(tab)
+  expect_sliders(tab, [5, 55, 30, 10], 53)
   limit_places(tab, "500")
-  expect suggested(tab) == "20/45/20/15 and bar 55"
+  suggest_by_key(tab)
+  expect_sliders(tab, [20, 45, 20, 15], 55)
 }
 
 test "if no scheme fits, the suggestion has bar 100, and its notice says why" {
@@ -158,7 +161,8 @@ test "if no scheme fits, the suggestion has bar 100, and its notice says why" {
   }
 
   limit_places(tab, "1")
-  expect suggested(tab).ends_with("bar 100") and line(tab).ends_with(" over")
+  suggest_by_key(tab)
+  expect bar_shown(tab) == 100 and places_line(tab).ends_with(" over")
   expect tab.is_visible(
     "{notice} with your allowances, in steps of 5%, among schemes with bar 100, since none fits 1 place."
   )
@@ -169,7 +173,7 @@ test "a scheme that's over can be saved, and the places are no part of it" {
   limit_places(tab, "450")
   tab.click("Suggest a scheme")
   limit_places(tab, "300")
-  expect line(tab) == "Fills about 442 of 300 places, 142 over"
+  expect places_line(tab) == "Fills about 442 of 300 places, 142 over"
   for step in ["Save and reveal", "Back to tuning"] { tab.click(step) }
   listed = tab.texts(css("#logbook"))
   expect tab.texts(css("#logbook .badge")) == ["Better"]
@@ -183,32 +187,35 @@ test "a scheme that's over can be saved, and the places are no part of it" {
   }
 
   tab.reload()
-  expect tab.value("Places") == "500" and line(tab) == "Fills about 442 of 500 places"
+  expect tab.value("Places") == "500" and places_line(tab) == "Fills about 442 of 500 places"
 }
 
 test "a new history leaves the places alone" {
   tab = open_tab("/")
   limit_places(tab, "400")
   tab.click("New history")
-  expect tab.value("Places") == "400" and suggested(tab) == "10/0/50/40 and bar 59"
+  expect tab.value("Places") == "400"
+  suggest_by_key(tab)
+  expect_sliders(tab, [10, 0, 50, 40], 59)
   limit_places(tab, "")
-  expect suggested(tab) == "15/5/40/40 and bar 58"
+  suggest_by_key(tab)
+  expect_sliders(tab, [15, 5, 40, 40], 58)
 }
 
 test "a press that finishes an entry gets advice within the new places" {
   set_time_limit(120s)
   tab = open_tab("/")
   tab.resize(1366, 768)
-  for (typed, button, expected) in [
-    ("300", css("#best-bar"), "50/10/15/25 and bar 61"),
-    ("450", "Suggest a scheme", "20/45/25/10 and bar 56"),
+  for (typed, button, weights, bar) in [
+    ("300", css("#best-bar"), todays_weights, 61),
+    ("450", "Suggest a scheme", [20, 45, 25, 10], 56),
   ] {
     tab.type("Places", typed)
     tab.point_at(button, 20.0, 2.0)
     tab.pointer_down()
     wait(100ms)
     tab.pointer_up()
-    expect sliders(tab) == expected
+    expect_sliders(tab, weights, bar)
   }
 }
 
@@ -221,6 +228,6 @@ test "the left column fits a 1366 by 768 screen, and the line about places moves
   expect column.y > 50.0 and last.y + last.height <= 768.0
   for typed in ["1000", "888", "1"] {
     limit_places(tab, typed)
-    expect line(tab) != "" and tab.bounding_box(css(".envelope")) == last
+    expect places_line(tab) != "" and tab.bounding_box(css(".envelope")) == last
   }
 }

@@ -34,7 +34,7 @@ test "the headline gives both mistakes, and leaves the unknown out of right and 
   ]
 }
 
-fn line(tab: BrowserTab, selector: Str) -> Text {
+fn points_of(tab: BrowserTab, selector: Str) -> Text {
   tab.attribute(css(selector), "points") else panic("a line has points")
 }
 
@@ -57,10 +57,10 @@ test "the curves give the mistakes at every bar, and today's has no allowances" 
     both_today.push("{bar * 10},{-before.wrong()}")
   }
 
-  expect line(tab, ".good_turned_away polyline") == lost.join(" ")
-  expect line(tab, ".weak_passed polyline") == let_in.join(" ")
-  expect line(tab, "polyline.total") == both.join(" ")
-  expect line(tab, "polyline.total-today") == both_today.join(" ")
+  expect points_of(tab, ".good_turned_away polyline") == lost.join(" ")
+  expect points_of(tab, ".weak_passed polyline") == let_in.join(" ")
+  expect points_of(tab, "polyline.total") == both.join(" ")
+  expect points_of(tab, "polyline.total-today") == both_today.join(" ")
 }
 
 // Where a bar stands, in pixels from the plot's left edge.

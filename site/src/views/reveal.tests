@@ -4,8 +4,8 @@ import ../by_hand { evened, suggested_weights, todays_weights }
 import ../reading { allowances_shown, counts_shown, expect_share, weights_shown }
 import ../rules/history { peek_at_sealed }
 import ../rules/invent
-import ../rules/record { QuestionSet, Record }
 import ../rules/priority
+import ../rules/record { QuestionSet, Record }
 import ../rules/scheme
 import ../tuning { field_for }
 
