@@ -1,5 +1,6 @@
 import test_tabs { css, open_tab }
 import ./by_hand { todays_weights }
+import ./devices { open_screen }
 import ./reading { expect_plot }
 import ./rules/invent
 
@@ -42,8 +43,7 @@ test "random steps break nothing" {
 }
 
 test "the page and a result fit a phone, where the sliders have the mistakes beside them" {
-  tab = open_tab("/")
-  tab.resize(360, 740)
+  tab = open_screen(360, 740)
   tab.type("Passing bar", "100")
   counts = by_hand.six_counts(invent.history(1).open, todays_weights, 100)
   expect tab.texts(css(".running-count b"))

@@ -1,38 +1,14 @@
 // What press.stet counts as a press, and so as asking for a change.
-import test_tabs { BrowserTab, css, open_blank_tab, open_tab, wait }
+import test_tabs { BrowserTab, css, wait }
 import ./by_hand { suggested_weights, todays_weights }
-import ./reading { SchemeShown, expect_plot, expect_sliders, places_line, scheme_shown }
+import ./devices {
+  Way, open_laptop, open_phone, open_screen, press_at, press_on, scroll_to_middle, swipe,
+}
+import ./reading { SchemeShown, expect_plot, expect_sliders, places_line, scheme_shown, x_of_bar }
 import ./rules/record { Part }
-import ./tuning { all_controls, allow, field_for, limit_places, open_laptop, target_of }
+import ./tuning { all_controls, allow, field_for, limit_places, slidable, target_of }
 
 with test_tabs
-
-fn open_phone() -> BrowserTab {
-  tab = open_blank_tab()
-  tab.add_touch_screen()
-  tab.resize(390, 800)
-  tab.visit("/")
-  tab
-}
-
-// This leaves room to swipe either way, clear of any notice.
-fn center(tab: BrowserTab, target: Str) {
-  tab.hover(target)
-  box = tab.bounding_box(target)
-  tab.scroll_by(target, 0.0, box.y + box.height / 2.0 - 350.0)
-}
-
-// Puts a finger a share of the way across the target, and takes it through points that are measured
-// from there. Returns whether the page scrolled.
-fn swipe(tab: BrowserTab, target: Str, across: F64, path: [(F64, F64)]) -> Bool {
-  center(tab, target)
-  box = tab.bounding_box(target)
-  (x, y) = (box.width * across, box.height / 2.0)
-  tab.finger_down(target, x, y)
-  for (right, down) in path { tab.finger_move(target, x + right, y + down) }
-  tab.finger_up()
-  tab.bounding_box(target).y != box.y
-}
 
 test "a swipe up from a slider scrolls, and leaves a suggestion and its Undo" {
   set_time_limit(120s)
@@ -45,11 +21,6 @@ test "a swipe up from a slider scrolls, and leaves a suggestion and its Undo" {
 
   tab.tap("Undo")
   expect_sliders(tab, todays_weights, 58)
-}
-
-// All that a finger can slide.
-fn slidable() -> List<Text> {
-  Part.all.map(part => "{part.label} weight") + ["Passing bar", css("#plot")]
 }
 
 // How a finger may stray before it goes up or down.
@@ -83,7 +54,7 @@ test "a pinch changes nothing" {
   tab = open_phone()
   tab.tap("Suggest a scheme")
   for target in slidable() {
-    center(tab, target)
+    scroll_to_middle(tab, target)
     tab.finger_down(target, 140.0, 15.0)
     tab.finger_down(target, 200.0, 15.0, finger: 2)
     tab.finger_move(target, 60.0, 15.0)
@@ -116,23 +87,6 @@ test "a tap on a slider finishes an entry, and a weight can be dragged to its en
   expect places_line(tab) == "Fills about 452 of 500 places"
   expect not swipe(tab, "Coding weight", 0.5, [(170.0, 0.0)])
   expect_sliders(tab, [100, 0, 0, 0], 56)
-}
-
-type Way = click | tap | drag
-
-// This presses a quarter of the way across.
-fn press_on(tab: BrowserTab, target: Str, way: Way) {
-  box = tab.bounding_box(target)
-  (x, y) = (box.width / 4.0, box.height / 2.0)
-  if way == :click {
-    tab.point_at(target, x, y)
-    tab.pointer_down()
-    return tab.pointer_up()
-  }
-
-  tab.finger_down(target, x, y)
-  if way == :drag { tab.finger_move(target, x + 40.0, y) }
-  tab.finger_up()
 }
 
 // The counts and the line about places go by what the fields show.
@@ -215,8 +169,7 @@ fn snapshot(tab: BrowserTab) -> Snapshot {
 
 // Each control would now change something. The window is tall enough that no notice covers one.
 fn open_with_everything_on_offer() -> BrowserTab {
-  tab = open_tab("/")
-  tab.resize(1366, 2400)
+  tab = open_screen(1366, 2400)
   for step in ["Save and reveal", "Back to tuning"] { tab.click(step) }
   allow(tab, :log_parser, :design, "3")
   tab.click("Suggest a scheme")
@@ -300,9 +253,7 @@ test "a double click on Back to tuning leaves the bar, and a later click moves i
   expect not tab.is_visible(css(".reveal")) and tab.value("Passing bar") == "60"
   expect tab.is_focused("Saved. See how it did")
 
-  tab.point_at(css("#plot"), tab.bounding_box(css("#plot")).width * 70.0 / 101.0, 500.0)
-  tab.pointer_down()
-  tab.pointer_up()
+  press_at(tab, css("#plot"), :click, x_of_bar(tab, 70), 500.0)
   expect tab.value("Passing bar") == "70"
 }
 
@@ -329,15 +280,13 @@ fn double_tap(tab: BrowserTab, target: Str) {
   wait(150ms)
   page = tab.bounding_box(css("html"))
   (x, y) = (box.x + box.width / 2.0 - page.x, box.y + box.height / 2.0 - page.y)
-  tab.finger_down(css("html"), x + 6.0, y - 4.0)
-  tab.finger_up()
+  press_at(tab, css("html"), :tap, x + 6.0, y - 4.0)
 }
 
 // Returns what she's left with and the button that has the focus, and checks that a later press
 // works.
 fn after_closing(button: Str, width: Int, way: Way, is_double: Bool) -> (Snapshot, List<Text>) {
-  tab = open_tab("/", browser: if is_double { "double" } else { "single" })
-  tab.resize(width, 768)
+  tab = open_screen(width, 768, browser: if is_double { "double" } else { "single" })
   tab.type("Passing bar", "60")
   tab.press_in("Save and reveal", "enter")
   if button is "Cancel" | "Start over" {

@@ -88,6 +88,11 @@ pub fn scheme_shown(tab: BrowserTab) -> SchemeShown {
 // The line beside the Places field, which is empty while there's no limit.
 pub fn places_line(tab: BrowserTab) -> Text { tab.texts(css("#places-filled")).join("") }
 
+// Where a bar stands, in pixels from the plot's left edge.
+pub fn x_of_bar(tab: BrowserTab, bar: Int) -> F64 {
+  tab.bounding_box(css("#plot")).width * F64(bar) / 101.0
+}
+
 // The number in an element's only style, such as the width of a bar.
 pub fn styled(tab: BrowserTab, selector: Str) -> F64 {
   style = tab.attribute(css(selector), "style") else panic("it has a style")

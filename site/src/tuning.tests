@@ -1,5 +1,5 @@
 // Every control that she tunes with, for the tests that try them all. Add any new one here.
-import test_tabs { BrowserTab, css, open_tab }
+import test_tabs { BrowserTab, css }
 import ./rules/priority { Priority }
 import ./rules/record { Part, QuestionSet, Score }
 import ./rules/scheme { Percent }
@@ -70,12 +70,6 @@ pub fn operate(tab: BrowserTab, control: Control) -> Bool {
   true
 }
 
-pub fn open_laptop() -> BrowserTab {
-  tab = open_tab("/")
-  tab.resize(1366, 768)
-  tab
-}
-
 pub fn field_for(set: QuestionSet, part: Part) -> Text {
   "Allowance for {set.label}'s {part.label.lower_ascii()}"
 }
@@ -92,3 +86,8 @@ pub fn limit_places(tab: BrowserTab, typed: Str) {
 
 // A pile of toasts can cover the button, but doesn't stop a key.
 pub fn suggest_by_key(tab: BrowserTab) { tab.press_in("Suggest a scheme", "enter") }
+
+// All that a finger can slide.
+pub fn slidable() -> List<Text> {
+  Part.all.map(part => "{part.label} weight") + ["Passing bar", css("#plot")]
+}

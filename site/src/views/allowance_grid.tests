@@ -1,5 +1,6 @@
-import test_tabs { BrowserTab, css, open_blank_tab, open_tab, wait }
+import test_tabs { BrowserTab, css, open_tab, wait }
 import ../by_hand { evened, todays_weights }
+import ../devices { open_laptop, open_screen }
 import ../reading { allowances_shown, counts_shown, expect_plot, weights_shown }
 import ../rules/allowances { Allowances, ForSet, no_allowances }
 import ../tuning { allow, field_for }
@@ -158,10 +159,7 @@ test "a new history clears the allowances, and is evened out by its own records"
 
 test "all twenty fields are in sight on a phone, and one can be tapped and typed in" {
   set_time_limit(120s)
-  tab = open_blank_tab()
-  tab.add_touch_screen()
-  tab.resize(360, 740)
-  tab.visit("/")
+  tab = open_screen(360, 740, is_touch: true)
   field = field_for(:seat_booking, :communication)
   tab.tap(field)
   expect tab.is_focused(field)
@@ -175,8 +173,7 @@ test "all twenty fields are in sight on a phone, and one can be tapped and typed
 }
 
 test "the left column fits a 1366 by 768 screen, and an allowance doesn't make the plot taller" {
-  tab = open_tab("/")
-  tab.resize(1366, 768)
+  tab = open_laptop()
   top = tab.bounding_box(css("aside")).y
   height = tab.bounding_box(css("main > section")).height
   allow(tab, :log_parser, :design, "-4")

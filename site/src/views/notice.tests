@@ -1,9 +1,10 @@
 // Where the notice of a suggestion in advice.stet lies.
 import test_tabs { BrowserTab, css, wait }
 import ../by_hand { suggested_weights, todays_weights }
+import ../devices { open_laptop }
 import ../reading { expect_sliders }
 import ../rules/record { Part, QuestionSet }
-import ../tuning { allow, limit_places, open_laptop }
+import ../tuning { allow, limit_places }
 
 with test_tabs
 

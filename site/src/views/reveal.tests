@@ -1,6 +1,7 @@
 import json
 import test_tabs { BrowserTab, css, open_blank_tab, open_tab, wait }
 import ../by_hand { evened, suggested_weights, todays_weights }
+import ../devices { Way, open_laptop, open_screen, press_at }
 import ../reading { allowances_shown, counts_shown, expect_share, weights_shown }
 import ../rules/history { peek_at_sealed }
 import ../rules/invent
@@ -122,8 +123,7 @@ test "a browser that can't save says so, and keeps the seal until it can" {
 }
 
 test "a double click saves once, and doesn't close the result that it opened" {
-  tab = open_tab("/")
-  tab.resize(1366, 800)
+  tab = open_screen(1366, 800)
   tab.double_click("Save and reveal")
   expect tab.is_visible(css(".reveal")) and tab.is_visible("1 look at the sealed records.")
   tab.click("Close")
@@ -324,11 +324,7 @@ test "however a result is opened and closed, the focus goes to the button that o
       :escape => tab.press("escape")
       :back_to_tuning => tab.click("Back to tuning")
       :close => tab.press_in("Close", "enter")
-      :outside => {
-        tab.point_at(css(".reveal"), -20.0, 20.0)
-        tab.pointer_down()
-        tab.pointer_up()
-      }
+      :outside => press_at(tab, css(".reveal"), :click, -20.0, 20.0)
     }
 
     expect not tab.is_visible(css(".reveal")) and tab.is_focused(button)
@@ -376,24 +372,12 @@ test "the sealed records meet the allowances as they were saved, and don't chang
 // A press anywhere finishes an entry, which changes the scheme before the press is over.
 test "a press that finishes an entry takes a look only if its button said that it would" {
   set_time_limit(120s)
-  is_by_touch = each(false, true)
-  tab = open_blank_tab()
-  if is_by_touch { tab.add_touch_screen() }
-  tab.resize(1366, 768)
-  tab.visit("/")
+  (way, held_for) = each<(Way, Duration?)>((:click, 100ms), (:tap, none))
+  tab = open_laptop(is_touch: way == :tap)
   for typed in ["3", "4"] {
     tab.type(field_for(:ride_matcher, :coding), typed)
     x = tab.bounding_box(css("#save")).width - 20.0
-    if is_by_touch {
-      tab.finger_down(css("#save"), x, 15.0)
-      tab.finger_up()
-    } else {
-      tab.point_at(css("#save"), x, 15.0)
-      tab.pointer_down()
-      wait(100ms)
-      tab.pointer_up()
-    }
-
+    press_at(tab, css("#save"), way, x, 15.0, held_for: held_for)
     wait(1s)
     if typed == "3" { tab.click("Close") }
     expect tab.texts(css("#logbook .allowed")) == ["Allowances: Ride matcher's coding +3"]
