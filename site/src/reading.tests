@@ -88,6 +88,30 @@ pub fn scheme_shown(tab: BrowserTab) -> SchemeShown {
 // The line beside the Places field, which is empty while there's no limit.
 pub fn places_line(tab: BrowserTab) -> Text { tab.texts(css("#places-filled")).join("") }
 
+// All that a press could change.
+pub data Snapshot { scheme: SchemeShown, draft: Text?, logbook: Text?, dialogs: Int, undos: Int }
+
+pub fn snapshot(tab: BrowserTab) -> Snapshot {
+  Snapshot {
+    scheme: scheme_shown(tab),
+    draft: tab.stored(:session, "draft"),
+    logbook: tab.stored(:local, "logbook"),
+    dialogs: tab.count(css("dialog")),
+    undos: tab.count(css("button", text: "Undo")),
+  }
+}
+
+// The counts and the line about places go by what the fields show.
+pub fn expect_in_force(tab: BrowserTab) {
+  scheme = scheme_shown(tab)
+  expect_plot(tab, scheme.weights, scheme.bar, given: scheme.allowances)
+  if tab.value("Places") == "" {
+    expect tab.count(css("#places-filled")) == 0
+  } else {
+    expect tab.has_text(css("#places-filled"), " of {tab.value("Places")} place")
+  }
+}
+
 // Where a bar stands, in pixels from the plot's left edge.
 pub fn x_of_bar(tab: BrowserTab, bar: Int) -> F64 {
   tab.bounding_box(css("#plot")).width * F64(bar) / 101.0

@@ -1,4 +1,5 @@
-// Every control that she tunes with, for the tests that try them all. Add any new one here.
+// Works the page's controls. `Control` has every one that she tunes with, for the tests that try
+// them all, so add any new one there.
 import test_tabs { BrowserTab, css }
 import ./rules/priority { Priority }
 import ./rules/record { Part, QuestionSet, Score }
@@ -90,4 +91,9 @@ pub fn suggest_by_key(tab: BrowserTab) { tab.press_in("Suggest a scheme", "enter
 // All that a finger can slide.
 pub fn slidable() -> List<Text> {
   Part.all.map(part => "{part.label} weight") + ["Passing bar", css("#plot")]
+}
+
+pub fn save_at_bar(tab: BrowserTab, bar: Int) {
+  tab.type("Passing bar", "{bar}")
+  tab.click("Save and reveal")
 }

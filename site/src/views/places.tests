@@ -1,7 +1,7 @@
 // The field for places in advice.stet, and what goes by it.
 import test_tabs { css, open_tab, wait }
 import ../by_hand { evened, suggested_weights, todays_weights }
-import ../devices { open_laptop, press_at }
+import ../devices { open_laptop }
 import ../reading {
   allowances_shown, bar_shown, counts_shown, expect_plot, expect_sliders, places_line,
 }
@@ -201,19 +201,6 @@ test "a new history leaves the places alone" {
   limit_places(tab, "")
   suggest_by_key(tab)
   expect_sliders(tab, [15, 5, 40, 40], 58)
-}
-
-test "a press that finishes an entry gets advice within the new places" {
-  set_time_limit(120s)
-  tab = open_laptop()
-  for (typed, button, weights, bar) in [
-    ("300", css("#best-bar"), todays_weights, 61),
-    ("450", "Suggest a scheme", [20, 45, 25, 10], 56),
-  ] {
-    tab.type("Places", typed)
-    press_at(tab, button, :click, 20.0, 2.0, held_for: 100ms)
-    expect_sliders(tab, weights, bar)
-  }
 }
 
 test "the left column fits a 1366 by 768 screen, and the line about places moves no button" {

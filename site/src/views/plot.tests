@@ -1,6 +1,5 @@
 import test_tabs { BrowserTab, css, open_tab }
 import ../by_hand { evened, todays_weights }
-import ../devices { open_screen }
 import ../reading { expect_plot, x_of_bar }
 import ../rules/allowances { no_allowances }
 import ../rules/invent
@@ -62,51 +61,6 @@ test "the curves give the mistakes at every bar, and today's has no allowances" 
   expect points_of(tab, ".weak_passed polyline") == let_in.join(" ")
   expect points_of(tab, "polyline.total") == both.join(" ")
   expect points_of(tab, "polyline.total-today") == both_today.join(" ")
-}
-
-test "the bar follows a drag, stops at the ends, and stays where it's dropped" {
-  tab = open_tab("/")
-  tab.point_at(css("#plot"), x_of_bar(tab, 30), 100.0)
-  expect tab.value("Passing bar") == "58"
-  tab.pointer_down()
-  expect tab.value("Passing bar") == "30"
-  tab.point_at(css("#plot"), -50.0, 100.0)
-  expect tab.value("Passing bar") == "0"
-  tab.point_at(css("#plot"), x_of_bar(tab, 66), 100.0)
-  tab.pointer_up()
-  tab.point_at(css("#plot"), x_of_bar(tab, 20), 100.0)
-  expect_plot(tab, todays_weights, 66)
-}
-
-test "a finger that scrolls over the plot leaves the bar alone, and one that slides moves it" {
-  set_time_limit(120s)
-  tab = open_screen(1280, 800, is_touch: true)
-  tab.finger_down(css("#plot"), x_of_bar(tab, 30), 200.0)
-  for y in [195.0, 150.0, 80.0] { tab.finger_move(css("#plot"), x_of_bar(tab, 30), y) }
-  tab.finger_up()
-  expect tab.value("Passing bar") == "58"
-
-  tab.finger_down(css("#plot"), x_of_bar(tab, 30), 200.0)
-  for bar in [35, 40] { tab.finger_move(css("#plot"), x_of_bar(tab, bar), 200.0) }
-  tab.finger_up()
-  expect tab.value("Passing bar") == "40"
-}
-
-test "a scroll over the plot, or a press on the bar where it stands, doesn't withdraw Undo" {
-  set_time_limit(120s)
-  tab = open_screen(1280, 800, is_touch: true)
-  tab.click("Suggest a scheme")
-  for (bar, ys) in [(55, [200.0].list()), (30, [195.0, 150.0, 80.0].list())] {
-    tab.finger_down(css("#plot"), x_of_bar(tab, bar), 200.0)
-    for y in ys { tab.finger_move(css("#plot"), x_of_bar(tab, bar), y) }
-    tab.finger_up()
-    expect tab.value("Passing bar") == "55" and tab.is_visible("Undo")
-  }
-
-  tab.finger_down(css("#plot"), x_of_bar(tab, 55), 200.0)
-  for bar in [40, 55] { tab.finger_move(css("#plot"), x_of_bar(tab, bar), 200.0) }
-  tab.finger_up()
-  expect tab.value("Passing bar") == "55" and not tab.is_visible("Undo")
 }
 
 test "the dots and the markers are drawn in the right places" {

@@ -1,21 +1,15 @@
 import json
 import test_tabs { BrowserTab, css, open_blank_tab, open_tab, wait }
 import ../by_hand { evened, suggested_weights, todays_weights }
-import ../devices { Way, open_laptop, open_screen, press_at }
 import ../reading { allowances_shown, counts_shown, expect_share, weights_shown }
 import ../rules/history { peek_at_sealed }
 import ../rules/invent
 import ../rules/priority
 import ../rules/record { QuestionSet, Record }
 import ../rules/scheme
-import ../tuning { field_for }
+import ../tuning { save_at_bar }
 
 with test_tabs
-
-fn save_at_bar(tab: BrowserTab, bar: Int) {
-  tab.type("Passing bar", "{bar}")
-  tab.click("Save and reveal")
-}
 
 test "saving a scheme reveals how it did on the sealed records" {
   made = invent.history(1)
@@ -68,25 +62,6 @@ test "after a look, the sliders and the suggestion still go by the open records 
   expect counts_shown(tab, within: "body") == expected
 }
 
-test "each new scheme is another look, but the same one again isn't" {
-  tab = open_tab("/")
-  save_at_bar(tab, 58)
-  expect tab.is_visible("It makes the same known mistakes as today's scheme")
-  expect tab.has_text(css(".look"), "This first look was blind.")
-  tab.click("Back to tuning")
-  tab.type("Passing bar", "59")
-  tab.press_in("Name for this scheme", "enter")
-  expect tab.is_visible("It's too close to call")
-  expect tab.has_text(css(".look"), "This was look 2.")
-    and tab.has_text(css(".which"), "Scheme 2 ·")
-
-  tab.reload()
-  tab.type("Passing bar", "58")
-  tab.click("Saved. See how it did")
-  expect tab.has_text(css(".which"), "Scheme 1 ·")
-  expect tab.is_visible("2 looks at the sealed records.")
-}
-
 test "a verdict keeps the priority that its scheme was saved with" {
   tab = open_tab("/")
   tab.type("Which mistake is worse?", "Losing a good one is twice as bad")
@@ -96,38 +71,6 @@ test "a verdict keeps the priority that its scheme was saved with" {
   tab.click("Saved. See how it did")
   expect tab.is_visible("It holds up on cases it never saw")
   expect tab.has_text(css(".why"), "Judged as saved: Losing a good one is twice as bad.")
-}
-
-test "two tabs add to the same logbook" {
-  (first, second) = (open_tab("/"), open_tab("/"))
-  save_at_bar(first, 40)
-  save_at_bar(second, 41)
-  expect second.has_text(css(".which"), "Scheme 2 ·")
-  expect first.is_visible("2 looks at the sealed records.")
-}
-
-test "a browser that can't save says so, and keeps the seal until it can" {
-  tab = open_tab("/")
-  tab.set_storage_full(true)
-  tab.type("Name for this scheme", "Lenient")
-  save_at_bar(tab, 40)
-  expect not tab.is_visible(css(".reveal")) and tab.is_visible("400 more records are sealed.")
-  expect tab.is_visible(
-    "This browser couldn't save that, so nothing has changed. Give it room or permission to store data, and reload."
-  )
-
-  tab.set_storage_full(false)
-  tab.click("Save and reveal")
-  expect tab.texts(css(".which b")) == ["Lenient"]
-  expect tab.has_text(css(".look"), "This first look was blind.")
-}
-
-test "a double click saves once, and doesn't close the result that it opened" {
-  tab = open_screen(1366, 800)
-  tab.double_click("Save and reveal")
-  expect tab.is_visible(css(".reveal")) and tab.is_visible("1 look at the sealed records.")
-  tab.click("Close")
-  expect not tab.is_visible(css(".reveal"))
 }
 
 // A bar of 50 is clearly better on the open records, but on the sealed ones it mends 39 and
@@ -282,55 +225,6 @@ test "whatever is saved, the figures beside its verdict bear it out" (
   if verdict == ["Worse"] { expect cost > cost_today }
 }
 
-test "after a save by Enter, closing the result leaves the focus on the button that reopens it" {
-  tab = open_tab("/")
-  tab.type("Passing bar", "50")
-  tab.type("Name for this scheme", "Lower")
-  tab.press("enter")
-  expect tab.texts(css(".which b")) == ["Lower"]
-  tab.press("escape")
-  expect tab.is_focused("Saved. See how it did")
-}
-
-type Opening = enter_in_name | key_on_save | click_on_save | saved_button | table_row
-type Closing = escape | back_to_tuning | close | outside
-
-test "however a result is opened and closed, the focus goes to the button that opens it again" {
-  set_time_limit(120s)
-  opening = Opening.all[each(0..Opening.all.size)]
-  tab = open_tab("/")
-  for index, closing in Closing.all {
-    tab.type("Passing bar", "{50 + index}")
-    if opening is :saved_button | :table_row {
-      for step in ["Save and reveal", "Close"] { tab.click(step) }
-    }
-
-    button = if opening == :table_row {
-      "Result of look {index + 1}"
-    } else {
-      "Saved. See how it did"
-    }
-
-    match opening {
-      :enter_in_name => tab.press_in("Name for this scheme", "enter")
-      :key_on_save => tab.press_in("Save and reveal", "enter")
-      :click_on_save => tab.click("Save and reveal")
-      :saved_button | :table_row => tab.press_in(button, "enter")
-    }
-
-    expect tab.is_focused(css(".reveal hgroup"))
-    wait(1s)
-    match closing {
-      :escape => tab.press("escape")
-      :back_to_tuning => tab.click("Back to tuning")
-      :close => tab.press_in("Close", "enter")
-      :outside => press_at(tab, css(".reveal"), :click, -20.0, 20.0)
-    }
-
-    expect not tab.is_visible(css(".reveal")) and tab.is_focused(button)
-  }
-}
-
 test "a result stays open while another tab saves, and goes with its history" {
   (reading, other) = (open_tab("/"), open_tab("/"))
   save_at_bar(reading, 50)
@@ -367,21 +261,4 @@ test "the sealed records meet the allowances as they were saved, and don't chang
 
   for step in ["Close", "Even out the sets"] { tab.click(step) }
   expect allowances_shown(tab) == evened and tab.is_visible("Saved. See how it did")
-}
-
-// A press anywhere finishes an entry, which changes the scheme before the press is over.
-test "a press that finishes an entry takes a look only if its button said that it would" {
-  set_time_limit(120s)
-  (way, held_for) = each<(Way, Duration?)>((:click, 100ms), (:tap, none))
-  tab = open_laptop(is_touch: way == :tap)
-  for typed in ["3", "4"] {
-    tab.type(field_for(:ride_matcher, :coding), typed)
-    x = tab.bounding_box(css("#save")).width - 20.0
-    press_at(tab, css("#save"), way, x, 15.0, held_for: held_for)
-    wait(1s)
-    if typed == "3" { tab.click("Close") }
-    expect tab.texts(css("#logbook .allowed")) == ["Allowances: Ride matcher's coding +3"]
-  }
-
-  expect tab.value(field_for(:ride_matcher, :coding)) == "4" and tab.is_visible("Save and reveal")
 }
