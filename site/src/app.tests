@@ -1,8 +1,9 @@
 import test_tabs { css, open_tab }
-import ./by_hand { todays_weights }
-import ./devices { open_screen }
-import ./reading { expect_plot }
+import ./by_hand { evened, todays_weights }
+import ./devices { open_laptop, open_screen }
+import ./reading { allowances_shown, counts_shown, expect_plot, expect_sliders, places_line }
 import ./rules/invent
+import ./tuning { limit_places }
 
 with test_tabs
 
@@ -52,4 +53,25 @@ test "the page and a result fit a phone, where the sliders have the mistakes bes
   expect not tab.overflows_horizontally(css(".reveal"))
   tab.click("Back to tuning")
   expect not tab.overflows_horizontally(css("html"))
+}
+
+test "the example in README.md" {
+  tab = open_laptop()
+  expect tab.texts(css(".headline h2")) == ["Turns away 85 good candidates and passes 44 weak ones"]
+  tab.click("Even out the sets")
+  expect allowances_shown(tab) == evened
+  tab.type("Which mistake is worse?", "Passing a weak one is twice as bad")
+  limit_places(tab, "400")
+  tab.click("Suggest a scheme")
+  expect_sliders(tab, [25, 55, 20, 0], 59)
+  expect places_line(tab) == "Fills about 358 of 400 places"
+  expect counts_shown(tab).in_order() == [60, 144, 157, 8, 168, 63]
+
+  tab.type("Name for this scheme", "   ")
+  tab.click("Save and reveal")
+  expect tab.texts(css(".which b")) == ["Scheme 1"]
+  expect tab.is_visible("It holds up on cases it never saw")
+  expect tab.has_text(css(".why"), "mends 55 of today's mistakes and makes 18 new ones.")
+  expect tab.texts(css(".why b")) == ["74", "136"]
+  expect tab.texts(css("#logbook td:nth-child(5)")) == ["Better Cost 74 against today's 136"]
 }

@@ -1,5 +1,7 @@
 // Saved schemes are the only lasting thing that she makes, so these try the ways of losing them.
 import test_tabs { BrowserTab, css, open_tab, wait }
+import ./by_hand { todays_weights }
+import ./reading { counts_shown, expect_plot }
 import ./tuning { all_controls, operate }
 
 with test_tabs
@@ -172,4 +174,18 @@ test "however the logbook is damaged, the page says so and doesn't call the seal
   tab.store(:local, "logbook", stored_logbook(tab).replace(sound, damaged))
   tab.reload()
   expect tab.has_text(css("main"), "couldn't be read") and not tab.has_text(css("main"), "unbroken")
+}
+
+test "an open tab keeps its history and schemes over damage until it's reloaded, though it warns" {
+  tab = open_tab("/")
+  perform(tab, :start_over, 40)
+  perform(tab, :save, 40)
+  before = counts_shown(tab)
+  tab.store(:local, "logbook", stored_logbook(tab).replace("]}", ""))
+  expect tab.has_text(css(".seal-note"), "This is the first history again")
+  expect listed(tab) == ["At 40"] and counts_shown(tab) == before
+
+  tab.reload()
+  expect listed(tab).is_empty()
+  expect_plot(tab, todays_weights, 40)
 }

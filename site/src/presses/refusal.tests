@@ -1,9 +1,9 @@
 // A press that finishes a refused entry gives the reason, and changes nothing.
-import test_tabs { BrowserTab, css }
+import test_tabs { BrowserTab, css, wait }
 import ../by_hand { todays_weights }
 import ../devices { Way, open_laptop, open_screen, press_on }
 import ../reading { expect_sliders, snapshot }
-import ../tuning { all_controls, allow, field_for, limit_places, slidable, target_of }
+import ../tuning { all_controls, allow, field_for, limit_places, save_at_bar, slidable, target_of }
 
 with test_tabs
 
@@ -118,4 +118,39 @@ test "a refusal doesn't stop the keys, nor a press that only shows something or 
   tab.type("Places", "x")
   tab.click(css("#candidates th button", text: "Weighted"))
   expect tab.texts(css("#candidates tbody tr")) != first
+}
+
+fn sort_with_refused_entry(tab: BrowserTab, panel: Str, heading: Str) {
+  tab.type("Places", "x")
+  tab.click(css("{panel} th button", text: heading))
+  expect tab.has_text(css(".toast"), "Places has to be blank or a whole number")
+  dismiss_reason(tab)
+}
+
+test "a press that finishes a refused entry still sorts the sets and the saved schemes" {
+  set_time_limit(120s)
+  tab = open_laptop()
+  sort_with_refused_entry(tab, "#sets", "Pass rate")
+  expect tab.texts(css("#sets tbody td:first-child"))
+    == ["Ride matcher", "Log parser", "Seat booking", "Chat server", "Rate limiter"]
+
+  for bar in [58, 60] {
+    save_at_bar(tab, bar)
+    tab.click("Back to tuning")
+  }
+
+  expect tab.texts(css(".saved-name b")) == ["Scheme 2", "Scheme 1"]
+  sort_with_refused_entry(tab, "#logbook", "Scheme")
+  expect tab.texts(css(".saved-name b")) == ["Scheme 1", "Scheme 2"]
+}
+
+// The window is narrow, so the notices are at its foot, where the reason doesn't move an older one.
+test "a press that finishes a refused entry still dismisses a notice" {
+  set_time_limit(120s)
+  tab = open_screen(900, 800)
+  tab.click("Suggest a scheme")
+  wait(1s)
+  tab.type("Places", "x")
+  press_on(tab, css(".toast[data-kind=info] [aria-label=Dismiss]"), :click)
+  expect not tab.is_visible("Undo") and tab.is_visible(css(".toast[data-kind=error]"))
 }

@@ -1,8 +1,8 @@
 // A press that isn't a scroll moves a slider, or the bar on the plot.
 import test_tabs { css, open_tab }
 import ../by_hand { todays_weights }
-import ../devices { open_phone, swipe }
-import ../reading { expect_plot, x_of_bar }
+import ../devices { open_laptop, open_phone, swipe }
+import ../reading { bar_shown, counts_shown, expect_plot, expect_sliders, x_of_bar }
 import ../tuning { slidable }
 
 with test_tabs
@@ -34,4 +34,27 @@ test "the bar follows a drag, stops at the ends, and stays where it's dropped" {
   tab.pointer_up()
   tab.point_at(css("#plot"), x_of_bar(tab, 20), 100.0)
   expect_plot(tab, todays_weights, 66)
+}
+
+test "a right click on the plot leaves the bar and Undo, and an arrow key moves a weight" {
+  set_time_limit(120s)
+  tab = open_laptop()
+  tab.click("Suggest a scheme")
+  tab.right_click(css("#plot"))
+  expect bar_shown(tab) == 55 and tab.is_visible("Undo")
+
+  tab.click("Undo")
+  tab.press_in("Coding weight", "right")
+  expect_sliders(tab, [51, 10, 15, 24], 58)
+  expect counts_shown(tab).in_order() == [86, 118, 120, 45, 169, 62]
+}
+
+test "a drag on the plot that's interrupted puts the bar back" {
+  set_time_limit(120s)
+  tab = open_laptop(is_touch: true)
+  tab.finger_down(css("#plot"), x_of_bar(tab, 30), 200.0)
+  tab.finger_move(css("#plot"), x_of_bar(tab, 40), 200.0)
+  expect bar_shown(tab) == 40
+  tab.cancel_touch()
+  expect bar_shown(tab) == 58
 }

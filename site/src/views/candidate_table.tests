@@ -1,5 +1,6 @@
 import test_tabs { BrowserTab, css, open_tab, wait }
 import ../by_hand { suggested_weights, todays_weights }
+import ../devices { open_laptop }
 import ../rules/history { peek_at_sealed }
 import ../rules/invent
 import ../tuning { allow }
@@ -73,4 +74,23 @@ test "a mark has its allowance beside it, and the weighted score stops their sum
   tab.click("Clear allowances")
   allow(tab, :log_parser, :debugging, "-20")
   expect figures_for(tab, "Lena Jain") == ["Unchanged", "49.30", "45", "6 -20", "37", "85"]
+}
+
+test "the filter against today keeps up with the scheme" {
+  tab = open_laptop()
+  tab.click("Suggest a scheme")
+  tab.click(css("#candidates button:not(th button)", text: "Against today"))
+  tab.click(css("label", showing: "Newly turned away"))
+  tab.press("escape")
+  expect tab.is_visible("1–10 of 48")
+  tab.click("Back to today's")
+  expect tab.count(css("#candidates .decision")) == 0
+}
+
+test "the people are sorted by the mark alone, without its allowance" {
+  tab = open_laptop()
+  allow(tab, :ride_matcher, :coding, "20")
+  tab.click(css("#candidates th button", text: "Coding"))
+  expect tab.texts(css("#candidates tbody td:is(:first-child, :nth-child(5))"))[..8]
+    == ["Wen Endo", "9 +20", "Kofi Kim", "9", "Wen Rao", "12 +20", "Jun Abara", "13"]
 }

@@ -1,9 +1,11 @@
 import test_tabs { BrowserTab, css, open_blank_tab, open_tab }
 import ../by_hand { evened, suggested_weights, todays_weights }
-import ../reading { allowances_shown, expect_plot }
+import ../devices { open_laptop }
+import ../reading { allowances_shown, bar_shown, expect_plot }
 import ../rules/allowances { no_allowances }
 import ../rules/history { peek_at_sealed }
 import ../rules/invent
+import ../tuning { save_at_bar }
 
 with test_tabs
 
@@ -108,4 +110,18 @@ test "a scheme and a draft from before allowances open with none, and the verdic
   for step in ["Close", "Even out the sets", "Save and reveal"] { tab.click(step) }
   tab.reload()
   expect tab.count(css(".saved-name")) == 2 and tab.count(css(".allowed")) == 1
+}
+
+test "Back to today's, Load and New history leave the choice of worse mistake alone" {
+  tab = open_laptop()
+  tab.type("Which mistake is worse?", "Losing a good one is twice as bad")
+  save_at_bar(tab, 40)
+  tab.click("Back to tuning")
+  tab.type("Which mistake is worse?", "Passing a weak one is twice as bad")
+  for step in ["Back to today's", "Load look 1"] { tab.click(step) }
+  expect bar_shown(tab) == 40 and tab.value("Which mistake is worse?") == "stop_weak"
+  expect tab.is_visible("Best bar for these weights: 61")
+
+  for step in ["New history", "Start over"] { tab.click(step) }
+  expect bar_shown(tab) == 58 and tab.value("Which mistake is worse?") == "stop_weak"
 }

@@ -1,7 +1,10 @@
 import test_tabs { BrowserTab, css, open_tab }
 import ../by_hand { suggested_weights, todays_weights }
-import ../reading { counts_shown, expect_plot }
+import ../devices { open_laptop }
+import ../reading { allowances_shown, counts_shown, expect_plot, expect_sliders, places_line }
+import ../rules/allowances { no_allowances }
 import ../rules/invent
+import ../tuning { allow, limit_places }
 
 with test_tabs
 
@@ -54,4 +57,22 @@ test "a yes that was about one saved scheme doesn't erase another tab's later on
   expect first.is_visible(
     "Another tab has changed the saved schemes, so this one didn't start over."
   )
+}
+
+test "a new history in another tab changes the records, and leaves this tab's tuning" {
+  (starting, tuning) = (open_laptop(), open_laptop())
+  tuning.type("Passing bar", "50")
+  allow(tuning, :ride_matcher, :coding, "9")
+  limit_places(tuning, "400")
+  starting.click("New history")
+  expect_sliders(tuning, todays_weights, 50)
+  expect allowances_shown(tuning) == no_allowances.replacing(:ride_matcher, :coding, 9)
+  expect counts_shown(tuning).in_order() == [18, 172, 85, 87, 82, 156]
+  expect places_line(tuning) == "Fills about 692 of 400 places, 292 over"
+}
+
+test "with nothing saved, a double click moves on two histories" {
+  tab = open_laptop()
+  tab.double_click("New history")
+  expect_fresh_history(tab, 3)
 }

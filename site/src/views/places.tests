@@ -2,9 +2,7 @@
 import test_tabs { css, open_tab, wait }
 import ../by_hand { evened, suggested_weights, todays_weights }
 import ../devices { open_laptop }
-import ../reading {
-  allowances_shown, bar_shown, counts_shown, expect_plot, expect_sliders, places_line,
-}
+import ../reading { allowances_shown, bar_shown, counts_shown, expect_plot, expect_sliders, places_line }
 import ../rules/invent
 import ../rules/record { Part, QuestionSet }
 import ../tuning { allow, limit_places, suggest_by_key }

@@ -1,5 +1,6 @@
 import test_tabs { BrowserTab, css, open_tab }
 import ../by_hand { evened, todays_weights }
+import ../devices { open_laptop }
 import ../reading { expect_plot, x_of_bar }
 import ../rules/allowances { no_allowances }
 import ../rules/invent
@@ -100,4 +101,15 @@ test "each count says what it counts" {
     "{counts.unknown_turned_away} unknown, turned away",
     "{counts.unknown_passed} unknown, passed",
   ]
+}
+
+test "the headline speaks of one mistake in the singular" {
+  tab = open_laptop()
+  for (bar, headline) in [
+    ("35", "Turns away 1 good candidate and passes 153 weak ones"),
+    ("77", "Turns away 195 good candidates and passes 1 weak one"),
+  ] {
+    tab.type("Passing bar", bar)
+    expect tab.texts(css(".headline h2")) == [headline]
+  }
 }
