@@ -1,7 +1,7 @@
 // The points that a scheme adds to each part's mark, to allow for a hard or an easy question set.
 import json { Json }
-import unicode
 import ./record { Part, QuestionSet, Record, Score, Scores }
+import ./typed { Refused }
 
 pub const max_allowance = 20
 
@@ -106,9 +106,8 @@ pub fn Allowances.in_use(self) -> List<InUse> {
     .filter(one => one.points != 0)
 }
 
-// Reads what she typed, which may have been pasted with a printer's minus sign.
-pub fn read(typed: Str) -> Allowance? {
-  text = unicode.trim(typed).replace("−", "-")
-  if text.is_empty() { return 0 }
-  Allowance.of(try text.to_int())
+// Reads what she typed, where a blank means 0.
+pub fn read(entry: Str) -> Allowance {
+  number = typed.whole_number(entry) else return 0
+  Allowance.of(number) else fail Refused {}
 }

@@ -1,11 +1,11 @@
 test "an entry is a whole number in range, or a blank" {
-  for (typed, points) in [("7", 7), ("+20", 20), ("-20", -20), ("−9", -9), (" 05 ", 5), ("-0", 0)] {
-    expect read(typed) == points
+  for (entry, points) in [("7", 7), ("+20", 20), ("-20", -20), ("−9", -9), (" 05 ", 5), ("-0", 0)] {
+    expect read(entry) == points
   }
 
-  for typed in ["", "  ", "\u{a0}"] { expect read(typed) == 0 }
-  for typed in ["21", "-21", "2.5", "2,5", "x", "5x", "1e1", "1 0", "-", "--5", "9".repeat(30)] {
-    expect read(typed) is none
+  for entry in ["", "  ", "\u{a0}"] { expect read(entry) == 0 }
+  for entry in ["21", "-21", "2.5", "2,5", "x", "5x", "1e1", "1 0", "-", "--5", "9".repeat(30)] {
+    expect read(entry) fails Refused {}
   }
 }
 

@@ -1,9 +1,9 @@
 // Clients have only so many final-round places, and everyone who passes takes one. A limit on them
 // is a `Places?`, which is none when there's no limit.
-import unicode
 import ./allowances { Allowances }
 import ./record { Record, Score }
 import ./scheme { Scheme, Weights }
+import ./typed { Refused }
 
 // The places are for a whole history. This isn't counted from one, since that would let the number
 // of sealed records influence a suggestion.
@@ -94,12 +94,8 @@ pub fn lowest_bar_that_fits(
   none
 }
 
-pub type NotPlaces {}
-
 // Reads what she typed, where a blank means no limit.
-pub fn read(typed: Str) -> Places? {
-  text = unicode.trim(typed)
-  if text.is_empty() { return none }
-  number = text.to_int() else fail NotPlaces {}
-  some(Places.of(number) else fail NotPlaces {})
+pub fn read(entry: Str) -> Places? {
+  number = typed.whole_number(entry) else return none
+  some(Places.of(number) else fail Refused {})
 }

@@ -17,12 +17,12 @@ test "the places filled are rounded to the nearest, with halves up" {
 }
 
 test "an entry is a whole number in range, or a blank" {
-  for (typed, limit) in [("1", 1), ("1000", 1000), ("+400", 400), (" 050 ", 50)] {
-    expect read(typed) == limit
+  for (entry, limit) in [("1", 1), ("1000", 1000), ("+400", 400), (" 050 ", 50)] {
+    expect read(entry) == limit
   }
 
-  for typed in ["", "  ", "\u{a0}"] { expect read(typed) is none }
-  for typed in ["0", "1001", "-5", "−5", "2.5", "5.0", "1,000", "x", "1e2", "+", "9".repeat(30)] {
-    expect read(typed) fails NotPlaces {}
+  for entry in ["", "  ", "\u{a0}"] { expect read(entry) is none }
+  for entry in ["0", "1001", "-5", "−5", "2.5", "5.0", "1,000", "x", "1e2", "+", "9".repeat(30)] {
+    expect read(entry) fails Refused {}
   }
 }

@@ -3,12 +3,12 @@ import icons { Icon }
 import widgets/toasts
 import ../archive
 import ../desk
-import ../press
 import ../rules/allowances { no_allowances }
 import ../rules/places
 import ../rules/priority { Priority }
 import ../rules/sliders { Sliders }
 import ../rules/suggest
+import ./places_field { PlacesField }
 import ./words
 
 pub view Advice() {
@@ -24,40 +24,9 @@ pub view Advice() {
         for choice in Priority.all { <option value={choice.name}>{choice.label}</option> }
       </select>
     </label>
-    <div class="places">
-      <label for="places">"Places"</label>
-      // It's a text field, since a number field reports "x" as a blank.
-      <input
-        id="places"
-        aria-describedby={if desk.limit is none { none } else { "places-filled" }}
-        autocomplete="off"
-        enterkeyhint="done"
-        inputmode="numeric"
-        placeholder="No limit"
-        value={if desk.limit is some(limit) { "{limit}" } else { "" }}
-        on.change={finish_places(value)}
-      />
-      if desk.limit is some(limit) {
-        filled = places.filled(desk.draft, archive.history.open)
-        <small id="places-filled">
-          "Fills about {filled.with_commas()} of {words.places(limit)}"
-          if filled > limit { ", " <b class="danger">"{filled - limit} over"</b> }
-        </small>
-      }
-    </div>
+    <PlacesField/>
     <button on.click={apply_suggestion()}><Icon name={icons.sparkles}/>"Suggest a scheme"</button>
   </section>
-}
-
-// The field goes back to showing the limit once this has run.
-fn finish_places(typed: Str) {
-  wanted = places.read(typed) catch _ {
-    rule = "Places has to be blank or a whole number from 1 to {places.candidates}"
-    kept = if desk.limit is some(limit) { "it's still {limit}" } else { "there's still no limit" }
-    return press.refuse_entry("{rule}, so {kept}.")
-  }
-
-  desk.set_limit(wanted)
 }
 
 fn apply_suggestion() {

@@ -1,6 +1,9 @@
 import test_tabs { BrowserTab, css, open_tab, wait }
 import ../by_hand { evened, suggested_weights, todays_weights }
-import ../reading { SchemeShown, allowances_shown, bar_shown, counts_shown, expect_plot, expect_sliders, scheme_shown, weights_shown }
+import ../reading {
+  SchemeShown, allowances_shown, bar_shown, counts_shown, expect_plot, expect_sliders, scheme_shown,
+  weights_shown,
+}
 import ../rules/allowances { no_allowances }
 import ../rules/invent
 import ../tuning { Control, all_controls, allow, operate }

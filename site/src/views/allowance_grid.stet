@@ -3,10 +3,10 @@ import fields
 import extra/data_table
 import ../archive
 import ../desk
-import ../press
 import ../rules/allowances { max_allowance }
 import ../rules/evening
 import ../rules/record { Part, QuestionSet }
+import ./entry_field { EntryField }
 import ./words
 
 data Row { set: QuestionSet }
@@ -52,29 +52,24 @@ view Cell(set: QuestionSet, part: Part) {
   live points = desk.allowances.of(set, part)
   live mean = evening.mean(archive.history.open, set, part)
 
-  // The field goes back to showing the allowance once this has run.
-  fn finish(typed: Str) {
-    wanted = allowances.read(typed) else {
-      rule = "An allowance has to be a whole number from {-max_allowance} to {max_allowance}"
-      return press.refuse_entry("{rule}, so {words.cell(set, part)} is still {@points}.")
-    }
-
-    desk.set_allowance(set, part, wanted)
-  }
-
-  // It's a text field, since a number field reports "x" as a blank, and a phone's keypad for
-  // numbers may have no minus.
+  // The field doesn't ask for a phone's keypad for numbers, which may have no minus.
   <span class="allowance" class.in-use={@points != 0}>
-    <input
+    <EntryField
       aria-label="Allowance for {words.cell(set, part)}"
       aria-describedby="mean-{set.name}-{part.name}"
-      autocomplete="off"
-      enterkeyhint="done"
       value={"{@points}"}
-      on.change={finish(value)}
+      on.change={entry_field.finish(
+        why_refused(set, part),
+        () => desk.set_allowance(set, part, allowances.read(value)),
+      )}
     />
     <small id="mean-{set.name}-{part.name}">
       if @mean is some(mark) { "mean {mark}" } else { "no mean" }
     </small>
   </span>
+}
+
+fn why_refused(set: QuestionSet, part: Part) -> Text {
+  rule = "An allowance has to be a whole number from {-max_allowance} to {max_allowance}"
+  "{rule}, so {words.cell(set, part)} is still {desk.allowances.of(set, part)}."
 }

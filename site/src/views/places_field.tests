@@ -1,8 +1,10 @@
-// The field for places in advice.stet, and what goes by it.
+// The field for places, and the advice that goes by it.
 import test_tabs { css, open_tab, wait }
 import ../by_hand { evened, suggested_weights, todays_weights }
 import ../devices { open_laptop }
-import ../reading { allowances_shown, bar_shown, counts_shown, expect_plot, expect_sliders, places_line }
+import ../reading {
+  allowances_shown, bar_shown, counts_shown, expect_plot, expect_sliders, places_line,
+}
 import ../rules/invent
 import ../rules/record { Part, QuestionSet }
 import ../tuning { allow, limit_places, suggest_by_key }
