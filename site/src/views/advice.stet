@@ -1,4 +1,4 @@
-// Suggestions, all of which are worked out from the open records.
+// The suggested scheme and the best bar, which are both worked out from the open records.
 import icons { Icon }
 import widgets/toasts
 import ../archive
@@ -12,8 +12,8 @@ import ./places_field { PlacesField }
 import ./words
 
 pub view Advice() {
-  // So the claims in app.stet cover all that the button puts on the sliders, and the places can't
-  // move them.
+  // The claims in app.stet say what a suggestion and its Undo may put on the sliders. These rule
+  // out the other two ways to move them, for all of this panel, including the Places field.
   claim never uses Sliders.adjust
   claim never uses Sliders.load
 
@@ -27,6 +27,21 @@ pub view Advice() {
     <PlacesField/>
     <button on.click={apply_suggestion()}><Icon name={icons.sparkles}/>"Suggest a scheme"</button>
   </section>
+}
+
+// Stopping this takes its toast away.
+task offer_undo {
+  run while desk.undoes_to is not none
+  restart on desk.undoes_to
+
+  // Advice's claims don't reach this task, so Undo needs the same two. As a member of Advice, it
+  // would have the checker count every other view's handlers against them.
+  claim never uses Sliders.adjust
+  claim never uses Sliders.load
+
+  proviso = if desk.allowances == no_allowances { "" } else { " with your allowances" }
+  notice = "This is the best fit to the open records{proviso}, in steps of {suggest.step}%{chosen_among()}."
+  if await toasts.show_with_button(notice, "Undo") { desk.undo() }
 }
 
 fn apply_suggestion() {
@@ -46,19 +61,6 @@ fn chosen_among() -> Text {
   } else {
     ", among schemes with bar 100, since none fits {words.places(limit)}"
   }
-}
-
-// Stopping this takes its toast away.
-task offer_undo {
-  run while desk.undoes_to is not none
-  restart on desk.undoes_to
-
-  claim never uses Sliders.adjust
-  claim never uses Sliders.load
-
-  proviso = if desk.allowances == no_allowances { "" } else { " with your allowances" }
-  notice = "This is the best fit to the open records{proviso}, in steps of {suggest.step}%{chosen_among()}."
-  if await toasts.show_with_button(notice, "Undo") { desk.undo() }
 }
 
 pub view BestBar() {
