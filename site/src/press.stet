@@ -39,7 +39,6 @@ pub fn listen() {
   window.on_pointercancel(_ => decide(:scroll), capture: true)
   window.on_mousedown(event => hear_mousedown(event), capture: true)
   window.on_click(event => hear_click(event), capture: true)
-  window.on_beforeinput(event => hear_edit(event), capture: true)
 }
 
 // Gives the reason, and stops the press that finished the entry. If it was a key that did, the
@@ -108,13 +107,6 @@ fn hear_click(event: MouseEvent) {
   intent = @latest?.intent
   is_void = intent == :echo or (intent == :refused and is_in(event, "button:not({only_shows})"))
   if is_void and event.detail > 0 { stop(event) }
-}
-
-// The browser's undo can reach into a field that she has left, where no press would finish the
-// entry.
-fn hear_edit(event: InputEvent) {
-  is_left = is_in(event, ":is(.places, .allowance) input:not(:focus)")
-  if is_left and event.input_type.starts_with("history") { stop(event) }
 }
 
 fn decide(intent: Intent) {
