@@ -10,8 +10,18 @@ const wobble = 16.0
 const double_tap_time = 500ms
 const double_tap_reach = 30.0
 
-// These buttons can't change the scheme or take a look, so a refused entry needn't stop them.
-const only_shows = "#sets *, #candidates *, #logbook :not(.load), #save.saved, [aria-label=Dismiss]"
+// What a press on an element does. A view says so in its markup, as in
+// `data-press={press.Effect.slides}`, which holds for all inside it that has no mark of its own.
+pub type Effect =
+  // It may change the scheme, take a look or start a new history. This is assumed without a mark.
+  | changes
+  // It can do none of those, so a refused entry needn't stop it.
+  | only_shows
+  // It moves a slider or the bar, and has to finish an entry first.
+  | slides
+
+// Stet's toasts draw this button, which only shows something too, but can't be given a mark.
+const dismiss_notice = "[aria-label=Dismiss]"
 
 // A finger is undecided until it lifts, or goes one way or the other. An echo is the rest of a
 // double press whose first half closed a dialog.
@@ -58,7 +68,7 @@ fn begin(event: browser.PointerEvent) {
   is_echo = follows_dialog and is_second_tap(event)
   @latest = Press {
     pointer: event.pointer_id,
-    slides: is_in(event, ".track, .draggable"),
+    slides: effect_of(event) == :slides,
     is_in_dialog,
     follows_dialog,
     landed: if event.pointer_type == "mouse" { none } else { (event.client_x, event.client_y) },
@@ -105,7 +115,7 @@ fn hear_mousedown(event: MouseEvent) {
 
 fn hear_click(event: MouseEvent) {
   intent = @latest?.intent
-  is_void = intent == :echo or (intent == :refused and is_in(event, "button:not({only_shows})"))
+  is_void = intent == :echo or (intent == :refused and is_on_button_that_changes(event))
   if is_void and event.detail > 0 { stop(event) }
 }
 
@@ -126,6 +136,16 @@ fn finish_entry() {
 fn stop(event: Event) {
   event.prevent_default()
   event.stop_immediate_propagation()
+}
+
+fn is_on_button_that_changes(event: Event) -> Bool {
+  is_in(event, "button:not({dismiss_notice})") and effect_of(event) != :only_shows
+}
+
+fn effect_of(event: Event) -> Effect {
+  mark =
+    event.target_element?.closest("[data-press]")?.get_attribute("data-press") else return :changes
+  Effect.from_name(mark) else panic("a mark is the name of an Effect")
 }
 
 fn is_in(event: Event, selector: Str) -> Bool {

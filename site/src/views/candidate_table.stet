@@ -3,6 +3,7 @@ import fields
 import extra/data_table { DataTable, FilterOption, Query }
 import ../archive
 import ../desk
+import ../press
 import ../rules/record { Part, QuestionSet, Record, Scores }
 import ../rules/scheme { Scheme, today }
 import ../rules/tally { Decision }
@@ -71,7 +72,7 @@ pub view CandidateTable() {
   live table =
     data_table.table(@rows, row => "{row.id}", columns(), @query, on.query: @query = value)
 
-  <section id="candidates" class="panel">
+  <section id="candidates" class="panel" data-press={press.Effect.only_shows}>
     <hgroup>
       <h2>"The people behind the dots"</h2>
       <p>

@@ -83,7 +83,7 @@ view Track(notch: Percent, setting: Percent, on.slide: Percent, ...input) {
 
   fn let_go() { (@is_touched, @proposed) = (false, none) }
 
-  <div class="track" style.--today="{notch}">
+  <div class="track" data-press={press.Effect.slides} style.--today="{notch}">
     <input
       type="range"
       min="0"
@@ -108,7 +108,8 @@ view Track(notch: Percent, setting: Percent, on.slide: Percent, ...input) {
 // itself.
 pub view LoadButton(look: Int, entry: Entry) {
   <button
-    class="ghost small load"
+    class="ghost small"
+    data-press={press.Effect.changes}
     aria-label="Load look {look}"
     disabled={desk.draft == entry.scheme}
     on.click={desk.load_saved(entry)}

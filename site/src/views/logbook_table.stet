@@ -2,6 +2,7 @@
 import fields
 import extra/data_table
 import ../archive
+import ../press
 import ../results
 import ../rules/comparison { Verdict }
 import ../rules/history { Trial }
@@ -35,7 +36,7 @@ pub view LogbookTable() {
   ]
   live table = data_table.table(@rows, row => "{row.look}", @columns, default_sort: "-look")
 
-  <section id="logbook" class="panel">
+  <section id="logbook" class="panel" data-press={press.Effect.only_shows}>
     <hgroup>
       <h2>"Saved schemes"</h2>
       <p>

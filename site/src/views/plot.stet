@@ -64,6 +64,7 @@ view BarDragArea(children: view()) {
     id="plot"
     class="plot draggable"
     class.gliding={not desk.is_sliding}
+    data-press={press.Effect.slides}
     on.mount={element.on_pointerdown(down => start(element, down))}
     on.mousedown={follow(event)}
     on.pointermove={move(event)}

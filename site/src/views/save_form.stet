@@ -3,6 +3,7 @@ import icons { Icon }
 import widgets/toasts
 import ../archive
 import ../desk
+import ../press
 
 pub view SaveForm() {
   var name = ""
@@ -57,7 +58,12 @@ pub view SaveForm() {
       }
       // A press can finish an allowance, and so change the scheme. The key makes that another
       // button, so a press that began on "See how it did" doesn't end by taking a look.
-      <button id="save" key={@position is none} class="primary" class.saved={@position is not none}>
+      <button
+        id="save"
+        key={@position is none}
+        class="primary"
+        data-press={if @position is none { press.Effect.changes } else { press.Effect.only_shows }}
+      >
         if @position is none { "Save and reveal" } else { "Saved. See how it did" }
       </button>
     </div>

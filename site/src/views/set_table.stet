@@ -3,6 +3,7 @@ import fields
 import extra/data_table
 import ../archive
 import ../desk
+import ../press
 import ../rules/evening
 import ../rules/mistakes
 import ../rules/question_sets
@@ -59,7 +60,7 @@ pub view SetTable() {
   live table = data_table.table(@rows, row => row.name, @columns)
   live note = hard_and_easy(archive.history.open)
 
-  <section id="sets" class="panel">
+  <section id="sets" class="panel" data-press={press.Effect.only_shows}>
     <hgroup>
       <h2>"Pass rates by question set"</h2>
       <p>{widest_gap(@rows)}</p>
