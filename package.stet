@@ -28,6 +28,6 @@ limits site
   only site/src/views/advice, site/src/views/allowance_grid, site/src/views/candidate_table, site/src/views/controls, site/src/views/curve, site/src/views/masthead, site/src/views/places_field, site/src/views/plot, site/src/views/save_form, site/src/views/set_table may use site/src/desk.stet
 
   // The browser's own API could read a sealed result off the screen.
-  only site/src/press may use browser.Page
+  only site/src/presses/press may use browser.Page
 
 ui site/

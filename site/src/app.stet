@@ -3,7 +3,7 @@ import widgets/dialog
 import widgets/toasts
 import widgets/tooltips
 import ./archive
-import ./press
+import ./presses/press
 import ./rules/history { History }
 import ./rules/logbook { Logbook }
 import ./rules/sliders { Sliders }

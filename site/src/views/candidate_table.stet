@@ -3,7 +3,7 @@ import fields
 import extra/data_table { DataTable, FilterOption, Query }
 import ../archive
 import ../desk
-import ../press
+import ../presses/press
 import ../rules/record { Part, QuestionSet, Record, Scores }
 import ../rules/scheme { Scheme, today }
 import ../rules/tally { Decision }

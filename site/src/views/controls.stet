@@ -2,7 +2,7 @@
 import icons { Icon }
 import ../archive
 import ../desk
-import ../press
+import ../presses/press
 import ../rules/logbook { Entry }
 import ../rules/record { Part }
 import ../rules/scheme { Percent, today }

@@ -1,6 +1,6 @@
 // A field whose entry takes effect once it's finished, or else is refused with a reason.
 import ../focus
-import ../press
+import ../presses/refusal
 import ../rules/typed { Refused }
 
 // Give this the `value` that's in force, and an `on.change` that calls `finish`. The field goes
@@ -13,7 +13,7 @@ pub view EntryField(...input) {
 // This isn't an event of the view's, since a claim about one field would then have to hold for the
 // handlers of them all.
 pub fn finish(reason: Str, put_in_force: fn() fails Refused) {
-  put_in_force() catch _ { press.refuse_entry(reason) }
+  put_in_force() catch _ { refusal.refuse_entry(reason) }
 }
 
 // The browser's undo can reach into a field that she has left, where no press would finish the

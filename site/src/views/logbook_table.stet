@@ -2,7 +2,7 @@
 import fields
 import extra/data_table
 import ../archive
-import ../press
+import ../presses/press
 import ../results
 import ../rules/comparison { Verdict }
 import ../rules/history { Trial }

@@ -2,7 +2,7 @@
 import browser
 import ../archive
 import ../desk
-import ../press
+import ../presses/press
 import ../rules/dots
 import ../rules/record { Score }
 import ./advice { BestBar }

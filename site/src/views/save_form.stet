@@ -3,7 +3,7 @@ import icons { Icon }
 import widgets/toasts
 import ../archive
 import ../desk
-import ../press
+import ../presses/press
 
 pub view SaveForm() {
   var name = ""

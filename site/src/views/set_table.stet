@@ -3,7 +3,7 @@ import fields
 import extra/data_table
 import ../archive
 import ../desk
-import ../press
+import ../presses/press
 import ../rules/evening
 import ../rules/mistakes
 import ../rules/question_sets
