@@ -3,6 +3,7 @@ import icons { Icon }
 import ../archive
 import ../desk
 import ../presses/press
+import ../presses/slide { Slide }
 import ../rules/logbook { Entry }
 import ../rules/record { Part }
 import ../rules/scheme { Percent, today }
@@ -70,18 +71,14 @@ view BarSlider() {
   </div>
 }
 
-// The browser moves a slider as soon as a finger lands on it, though that may be the start of a
-// scroll. So what a finger proposes is kept back until the press turns out to be meant.
+// The browser moves a slider as soon as it's pressed. A mouse can be stopped from doing that, but a
+// finger can't, so only a finger begins a Slide.
 view Track(notch: Percent, setting: Percent, on.slide: Percent, ...input) {
-  var is_touched = false
-  var proposed: Percent? = none
+  var slide = Slide()
 
   fn follow() {
-    if @is_touched and not press.is_meant { return }
-    if @proposed.take() is some(wanted) { on.slide(wanted) }
+    if @slide.take_move() is some(wanted) { on.slide(wanted) }
   }
-
-  fn let_go() { (@is_touched, @proposed) = (false, none) }
 
   <div class="track" data-press={press.Effect.slides} style.--today="{notch}">
     <input
@@ -90,15 +87,15 @@ view Track(notch: Percent, setting: Percent, on.slide: Percent, ...input) {
       max="100"
       value={setting}
       on.input={
-        @proposed = value
+        @slide.propose(value)
         follow()
       }
       on.mousedown={if not press.is_meant { event.prevent_default() }}
       on.pointermove={follow()}
       on.pointerup={follow()}
-      on.touchstart={@is_touched = true}
-      on.touchend={let_go()}
-      on.touchcancel={let_go()}
+      on.touchstart={@slide.begin()}
+      on.touchend={@slide.end()}
+      on.touchcancel={@slide.end()}
       ...
     />
   </div>

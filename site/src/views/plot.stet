@@ -3,6 +3,7 @@ import browser
 import ../archive
 import ../desk
 import ../presses/press
+import ../presses/slide { Slide }
 import ../rules/dots
 import ../rules/record { Score }
 import ./advice { BestBar }
@@ -33,6 +34,7 @@ data Drag { pointer: Int, bar_before: Score }
 // Pressing or dragging anywhere on the charts moves the bar.
 view BarDragArea(children: view()) {
   var drag: Drag? = none
+  var slide = Slide()
 
   // This isn't an `on.pointerdown`, for which Stet would finish an entry before press.stet had
   // heard of the press, so that a refusal couldn't stop it.
@@ -40,10 +42,13 @@ view BarDragArea(children: view()) {
     if event.button != 0 or @drag is not none { return }
     plot.set_pointer_capture(event.pointer_id)
     @drag = Drag { pointer: event.pointer_id, bar_before: desk.draft.bar }
+    @slide.begin()
   }
 
   fn follow(event: PointerEvent) {
-    if @drag is not none and press.is_meant { desk.set_bar(axis.bar_at(event.x / event.width)) }
+    if @drag is none { return }
+    @slide.propose(axis.bar_at(event.x / event.width))
+    if @slide.take_move() is some(bar) { desk.set_bar(bar) }
   }
 
   fn move(event: PointerEvent) {
@@ -51,13 +56,20 @@ view BarDragArea(children: view()) {
   }
 
   fn finish(event: PointerEvent) {
-    move(event)
-    if @drag?.pointer == event.id { @drag = none }
+    if @drag?.pointer != event.id { return }
+    follow(event)
+    let_go()
   }
 
   // The browser has taken the gesture over, so it wasn't meant for the bar.
   fn cancel() {
-    if @drag.take() is some(drag) { desk.set_bar(drag.bar_before) }
+    if @drag is some(drag) { desk.set_bar(drag.bar_before) }
+    let_go()
+  }
+
+  fn let_go() {
+    @drag = none
+    @slide.end()
   }
 
   <div
