@@ -57,10 +57,24 @@ fn middle_of(marks: [Score; 5]) -> Score {
 
 // By how many points the set makes this part hard, or if it's negative, easy. It's 0 where that may
 // be luck, or can't be told.
-pub fn hardness(records: [Record], set: QuestionSet, part: Part) -> Int {
+fn hardness(records: [Record], set: QuestionSet, part: Part) -> Int {
   own = mean(records, set, part) else return 0
   gap = (middle(records, part) else return 0) - own
   if gap.abs() >= min_gap { gap } else { 0 }
+}
+
+pub data Gap { set: QuestionSet, part: Part, hardness: Int }
+
+// All that evening out would allow for, with the widest first. Of two as wide, the hard one leads.
+pub fn gaps(records: [Record]) -> List<Gap> {
+  QuestionSet.all
+    .flat_map(set => Part.all.map(part => Gap {
+      set,
+      part,
+      hardness: hardness(records, set, part),
+    }))
+    .filter(gap => gap.hardness != 0)
+    .sorted_by(gap => (-gap.hardness.abs(), -gap.hardness))
 }
 
 pub fn even_out(records: [Record]) -> Allowances {

@@ -32,3 +32,9 @@ test "if a set has no records, nobody gets an allowance" {
   expect even_out(one_each([10, 50, 90, 50])) == no_allowances
   expect even_out([]) == no_allowances
 }
+
+test "the gaps go from the widest, and of two as wide the hard one is first" {
+  for_coding = gaps(one_each([58, 42, 50, 55, 20])).filter(gap => gap.part == :coding)
+  expect for_coding.map(gap => (gap.set, gap.hardness))
+    == [(QuestionSet.seat_booking, 30), (QuestionSet.log_parser, 8), (QuestionSet.chat_server, -8)]
+}

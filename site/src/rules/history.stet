@@ -6,7 +6,7 @@ import ./dots { Dot }
 import ./logbook { Entry, Logbook }
 import ./places { Places }
 import ./priority { Priority }
-import ./question_sets { Passes }
+import ./question_sets { Figures }
 import ./record { Record }
 import ./scheme { Scheme, Weights, today }
 import ./suggest
@@ -82,7 +82,7 @@ pub data Trial {
   open: Comparison,
   sealed: Comparison,
   sealed_dots: List<Dot>,
-  sealed_sets: List<Passes>,
+  sealed_sets: List<Figures>,
 }
 
 // This is the only way to learn what's in the sealed records, and it answers only for the schemes
@@ -108,7 +108,7 @@ pub fn History.trials(self, logbook: Logbook) -> List<Trial> {
   }
 
   claim every index, entry in logbook.entries {
-    result[index].sealed_sets == question_sets.passes(@sealed, entry.scheme)
+    result[index].sealed_sets == question_sets.figures(@sealed, entry.scheme)
   }
 
   logbook.entries.map(entry => Trial {
@@ -116,7 +116,7 @@ pub fn History.trials(self, logbook: Logbook) -> List<Trial> {
     open: comparison.compare(@open, entry.scheme, entry.priority),
     sealed: comparison.compare(@sealed, entry.scheme, entry.priority),
     sealed_dots: dots.stack(@sealed, entry.scheme.weights, entry.scheme.allowances),
-    sealed_sets: question_sets.passes(@sealed, entry.scheme),
+    sealed_sets: question_sets.figures(@sealed, entry.scheme),
   })
 }
 

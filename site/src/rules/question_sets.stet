@@ -1,4 +1,5 @@
 // Splits a tally by the question set that each candidate was given.
+import ./mistakes
 import ./record { QuestionSet, Record }
 import ./scheme { Scheme, today }
 import ./tally { Tally }
@@ -14,10 +15,18 @@ pub fn count(records: [Record], scheme: Scheme, set: QuestionSet) -> Tally {
   tally.count(records.filter(record => record.question_set == set), scheme)
 }
 
-pub data Passes { set: QuestionSet, taken: Size, passed: Size, passed_today: Size }
+// How those who took one set fare under a scheme, and how many of them pass today.
+pub data Figures {
+  set: QuestionSet,
+  taken: Size,
+  passed: Size,
+  passed_today: Size,
+  good_turned_away: Size,
+  weak_passed: Size,
+}
 
 // The result has an item for each set, in order.
-pub fn passes(records: [Record], scheme: Scheme) -> List<Passes> {
+pub fn figures(records: [Record], scheme: Scheme) -> List<Figures> {
   claim result.size == QuestionSet.all.size
   claim every index, set in QuestionSet.all {
     result[index].set == set
@@ -27,10 +36,22 @@ pub fn passes(records: [Record], scheme: Scheme) -> List<Passes> {
         == records.count(r => r.question_set == set and today.passes(r))
   }
 
+  claim every index, set in QuestionSet.all {
+    made = mistakes.made_by(scheme, records.filter(r => r.question_set == set))
+    result[index].good_turned_away == made.good_turned_away
+      and result[index].weak_passed == made.weak_passed
+  }
+
   QuestionSet.all.map(set => {
     counts = count(records, scheme, set)
-    passed_today = count(records, today, set).passed()
-    Passes { set, taken: counts.total(), passed: counts.passed(), passed_today }
+    Figures {
+      set,
+      taken: counts.total(),
+      passed: counts.passed(),
+      passed_today: count(records, today, set).passed(),
+      good_turned_away: counts.good_turned_away,
+      weak_passed: counts.weak_passed,
+    }
   })
 }
 

@@ -8,7 +8,7 @@ import ../results
 import ../rules/comparison { Comparison, Verdict }
 import ../rules/history { Trial }
 import ../rules/priority { Priority }
-import ../rules/question_sets { Passes }
+import ../rules/question_sets { Figures }
 import ../rules/record { QuestionSet }
 import ../rules/tally { Tally }
 import ./axis { Axis, BarLine }
@@ -136,7 +136,7 @@ const sets_rows: List<SetsRow> = [
   SetsRow { label: "Yours", is_today: false },
 ]
 
-view SetRates(sets: List<Passes>) {
+view SetRates(sets: List<Figures>) {
   live columns = [data_table.column("label", "Sealed pass rates", sortable: false)]
     + QuestionSet.all.map(
       set => data_table.column(set.name, set.label, numeric: true, has_data: false)

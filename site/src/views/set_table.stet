@@ -4,73 +4,54 @@ import extra/data_table
 import ../archive
 import ../desk
 import ../presses/press
-import ../rules/evening
-import ../rules/mistakes
-import ../rules/question_sets
-import ../rules/record { Part, QuestionSet, Record }
-import ../rules/scheme { Scheme, today }
+import ../rules/evening { Gap }
+import ../rules/question_sets { Figures }
 import ./words
 
-data Row {
-  name: Text,
-  taken: Int,
-  passed: Int,
-  passed_today: Int,
-  rate: F64,
-  rate_today: F64,
-  good_turned_away: Int,
-  weak_passed: Int,
-}
-
+// The rates are unrounded, for sorting and for the length of a bar.
+data Row { name: Text, figures: Figures, rate: F64, rate_today: F64 }
 Row is fields.Fields
 
-fn row_for(set: QuestionSet, records: [Record], draft: Scheme) -> Row {
-  spec took_it = records.filter(record => record.question_set == set)
-  claim result.name == set.label and result.taken == took_it.size
-  claim result.passed == took_it.count(r => draft.passes(r))
-  claim result.passed_today == took_it.count(r => today.passes(r))
-  claim result.good_turned_away == mistakes.made_by(draft, took_it).good_turned_away
-  claim result.weak_passed == mistakes.made_by(draft, took_it).weak_passed
+fn row_for(figures: Figures) -> Row {
+  claim result.figures == figures and result.name == figures.set.label
 
-  counts = question_sets.count(records, draft, set)
-  passed_today = question_sets.count(records, today, set).passed()
   Row {
-    name: set.label,
-    taken: counts.total(),
-    passed: counts.passed(),
-    passed_today,
-    rate: words.share(counts.passed(), counts.total()),
-    rate_today: words.share(passed_today, counts.total()),
-    good_turned_away: counts.good_turned_away,
-    weak_passed: counts.weak_passed,
+    name: figures.set.label,
+    figures,
+    rate: words.share(figures.passed, figures.taken),
+    rate_today: words.share(figures.passed_today, figures.taken),
   }
 }
 
-fn Row.percent(self) -> Text { words.percent(@passed, @taken) }
+fn Row.percent(self) -> Text { words.percent(@figures.passed, @figures.taken) }
 
 pub view SetTable() {
-  live rows = QuestionSet.all.map(set => row_for(set, archive.history.open, desk.draft))
+  live rows = question_sets.figures(archive.history.open, desk.draft).map(row_for)
   live columns = [
     data_table.column("name", "Question set"),
     data_table.column("rate", "Pass rate", cell_class: "pass-rate"),
     data_table.column("rate_today", "Today"),
-    data_table.column("good_turned_away", "Good turned away", cell_class: "good_turned_away"),
-    data_table.column("weak_passed", "Weak passed", cell_class: "weak_passed"),
+    data_table.column(
+      "figures.good_turned_away",
+      "Good turned away",
+      cell_class: "good_turned_away",
+    ),
+    data_table.column("figures.weak_passed", "Weak passed", cell_class: "weak_passed"),
   ]
   live table = data_table.table(@rows, row => row.name, @columns)
-  live note = hard_and_easy(archive.history.open)
+  live note = hard_and_easy(evening.gaps(archive.history.open))
 
   <section id="sets" class="panel" data-press={press.Effect.only_shows}>
     <hgroup>
       <h2>"Pass rates by question set"</h2>
-      <p>{widest_gap(@rows)}</p>
+      <p>{highest_and_lowest(@rows)}</p>
       <p>{@note}</p>
     </hgroup>
     <data_table.Table table={@table} label="Question sets">
       view cell(row, field) {
         match field {
           "rate" => <PassRate row={row}/>
-          "rate_today" => "{words.percent(row.passed_today, row.taken)}"
+          "rate_today" => "{words.percent(row.figures.passed_today, row.figures.taken)}"
           else => "{@table.cell_text(row, field)}"
         }
       }
@@ -86,35 +67,26 @@ view PassRate(row: Row) {
     </span>
     <b>{row.percent()}</b>
     " "
-    <small>"{row.passed} of {row.taken}"</small>
+    <small>"{row.figures.passed} of {row.figures.taken}"</small>
   </span>
 }
 
-fn widest_gap(rows: [Row]) -> Text {
+fn highest_and_lowest(rows: [Row]) -> Text {
   easiest = rows.max_by(row => row.rate) else return ""
   hardest = rows.min_by(row => row.rate) else return ""
   if easiest.percent() == hardest.percent() { return "Every set passes {easiest.percent()}." }
   "{easiest.name} passes {easiest.percent()} and {hardest.name} only {hardest.percent()}."
 }
 
-// All that evening out would allow for, with the widest gap first.
-fn hard_and_easy(records: [Record]) -> Text {
-  named = QuestionSet.all
-    .flat_map(
-      set => Part.all.map(part => (evening.hardness(records, set, part), words.cell(set, part)))
-    )
-    .filter(((points, _)) => points != 0)
-    .sorted_by(((points, _)) => (-points.abs(), -points))
-    .map(
-      ((
-        points,
-        cell,
-      )) => "{cell} is {if points > 0 { "hard" } else { "easy" }} by {points.abs()} points"
-    )
-
-  if named.is_empty() {
+fn hard_and_easy(gaps: [Gap]) -> Text {
+  if gaps.is_empty() {
     return "No set has a part that's hard or easy enough to allow for."
   }
 
-  "{named.join(". ")}."
+  gaps.map(describe).join(" ")
+}
+
+fn describe(gap: Gap) -> Text {
+  kind = if gap.hardness > 0 { "hard" } else { "easy" }
+  "{words.cell(gap.set, gap.part)} is {kind} by {gap.hardness.abs()} points."
 }

@@ -2,6 +2,7 @@ import test_tabs { css, open_tab }
 import ../by_hand { suggested_weights, todays_weights }
 import ../reading { expect_share }
 import ../rules/invent
+import ../rules/record { QuestionSet }
 import ../rules/samples { flat }
 
 with test_tabs
@@ -63,17 +64,26 @@ test "the note names each hard and easy part, whatever the scheme is" {
 test "the note says when there's nothing to allow for, and gives a gap that's past the range in full" {
   level = QuestionSet.all.map(set => flat(50 + Int(set), :good, question_set: set))
   for records in [level, level[1..].list()] {
-    expect hard_and_easy(records) == "No set has a part that's hard or easy enough to allow for."
+    expect hard_and_easy(evening.gaps(records))
+      == "No set has a part that's hard or easy enough to allow for."
   }
 
-  expect hard_and_easy(level + [flat(0, :weak)])
+  expect hard_and_easy(evening.gaps(level + [flat(0, :weak)]))
     .starts_with("Chat server's coding is hard by 27 points.")
 }
 
 // No question set changes a communication score, so a gap there is pure luck.
 test "a gap that's pure luck isn't blamed on the questions, in each kind of history" {
   for number in 1..=5 {
-    note = hard_and_easy(invent.history(number).open)
+    note = hard_and_easy(evening.gaps(invent.history(number).open))
     expect note.contains("'s debugging") and not note.contains("'s communication")
   }
+}
+
+test "the sets can be sorted by either mistake" {
+  tab = open_tab("/")
+  tab.click(css("#sets th button", text: "Good turned away"))
+  expect tab.texts(css("#sets td.good_turned_away")) == ["5", "16", "21", "21", "22"]
+  tab.click(css("#sets th button", text: "Weak passed"))
+  expect tab.texts(css("#sets td.weak_passed")) == ["5", "6", "8", "9", "16"]
 }
