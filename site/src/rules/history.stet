@@ -10,7 +10,6 @@ import ./question_sets { Figures }
 import ./record { Record }
 import ./scheme { Scheme, Weights, today }
 import ./suggest
-import ./tally
 
 pub type History { pub readonly open: List<Record>, sealed: List<Record> }
 
@@ -88,27 +87,21 @@ pub data Trial {
 // This is the only way to learn what's in the sealed records, and it answers only for the schemes
 // in a logbook. package.stet lets only results.stet ask, which passes the stored one.
 pub fn History.trials(self, logbook: Logbook) -> List<Trial> {
+  // There's a trial for each saved scheme, and for no other.
   claim result.size == logbook.entries.size
-  claim every index, entry in logbook.entries {
-    result[index].entry == entry
-      and result[index].open.tally == tally.count(@open, entry.scheme)
-      and result[index].sealed.tally == tally.count(@sealed, entry.scheme)
-  }
+  claim every index, entry in logbook.entries { result[index].entry == entry }
 
-  // Both verdicts weigh the mistakes as the entry does, and the dots are the sealed records' own.
+  // Both comparisons, with their counts and verdicts, weigh the mistakes as the entry does.
   claim every index, entry in logbook.entries {
     result[index].open == comparison.compare(@open, entry.scheme, entry.priority)
       and result[index].sealed == comparison.compare(@sealed, entry.scheme, entry.priority)
-      and dots.are_for(
-        result[index].sealed_dots,
-        @sealed,
-        entry.scheme.weights,
-        entry.scheme.allowances,
-      )
   }
 
+  // The dots and the sets' figures are the sealed records' own.
   claim every index, entry in logbook.entries {
-    result[index].sealed_sets == question_sets.figures(@sealed, entry.scheme)
+    scheme = entry.scheme
+    dots.are_for(result[index].sealed_dots, @sealed, scheme.weights, scheme.allowances)
+      and result[index].sealed_sets == question_sets.figures(@sealed, scheme)
   }
 
   logbook.entries.map(entry => Trial {

@@ -1,5 +1,6 @@
 import ./allowances { no_allowances }
 import ./samples { even, flat }
+import ./tally
 
 const at_fifty = Entry {
   name: "Fifty",

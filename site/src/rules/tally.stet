@@ -53,14 +53,6 @@ pub fn Tally.unknown(self) -> Int { @unknown_passed + @unknown_turned_away }
 pub fn Tally.passed(self) -> Int { @good_passed + @weak_passed + @unknown_passed }
 pub fn Tally.total(self) -> Int { @known() + @unknown() }
 
-spec fn passed(records: [Record], scheme: Scheme, outcome: Outcome) -> Int {
-  records.count(r => r.outcome == outcome and scheme.passes(r))
-}
-
-spec fn turned_away(records: [Record], scheme: Scheme, outcome: Outcome) -> Int {
-  records.count(r => r.outcome == outcome and not scheme.passes(r))
-}
-
 pub fn count(records: [Record], scheme: Scheme) -> Tally {
   // Every record is in exactly one count.
   claim every decision: Decision {
@@ -69,24 +61,21 @@ pub fn count(records: [Record], scheme: Scheme) -> Tally {
 
   claim result.total() == records.size
 
-  // Only a record with a known outcome is right or wrong.
-  claim result.right() + result.wrong() == records.count(r => r.outcome != :unknown)
-  claim result.right()
-    == records.count(r => r.outcome == if scheme.passes(r) { Outcome.good } else { Outcome.weak })
-
-  // The two mistakes are what their names say.
+  // Each count is what its name says.
+  claim result.good_passed == records.count(r => r.outcome == :good and scheme.passes(r))
   claim result.good_turned_away == records.count(r => r.outcome == :good and not scheme.passes(r))
   claim result.weak_passed == records.count(r => r.outcome == :weak and scheme.passes(r))
+  claim result.weak_turned_away == records.count(r => r.outcome == :weak and not scheme.passes(r))
+  claim result.unknown_passed == records.count(r => r.outcome == :unknown and scheme.passes(r))
+  claim result.unknown_turned_away
+    == records.count(r => r.outcome == :unknown and not scheme.passes(r))
   claim result.passed() == records.count(r => scheme.passes(r))
 
-  // So are the other four counts.
-  claim result.good_passed == passed(records, scheme, :good)
-  claim result.weak_turned_away == turned_away(records, scheme, :weak)
-  claim result.unknown_passed == passed(records, scheme, :unknown)
-  claim result.unknown_turned_away == turned_away(records, scheme, :unknown)
-
-  // The page gives the wrong decisions as a share of this.
-  claim result.known() == records.count(r => r.outcome != :unknown)
+  // Only a record with a known outcome is right or wrong.
+  spec known = records.count(r => r.outcome != :unknown)
+  claim result.known() == known and result.right() + result.wrong() == known
+  claim result.right()
+    == records.count(r => r.outcome == if scheme.passes(r) { Outcome.good } else { Outcome.weak })
 
   var tally = Tally {}
   for record in records {
