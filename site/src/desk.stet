@@ -30,10 +30,12 @@ var grip: (Part, Weights)? = none
 
 pub live counts = tally.count(archive.history.open, @draft)
 pub live counts_today = tally.count(archive.history.open, today)
-pub live is_sliding = @grip is not none
 pub live can_hold_more = @held.size < max_held
 
-pub fn set_bar(bar: Score) { slide_to(Scheme { ..@draft, bar }) }
+// It stays true after the slide ends, until a hold changes or the whole scheme is replaced.
+pub live has_slid_a_weight = @grip is not none
+
+pub fn set_bar(bar: Score) { adjust_to(Scheme { ..@draft, bar }) }
 
 pub fn set_priority(chosen: Priority) { session.set_priority(chosen) }
 
@@ -47,20 +49,21 @@ pub fn set_weight(part: Part, wanted: Percent) {
   }
 
   @grip = (part, start)
-  slide_to(Scheme { ..@draft, weights: rebalance.move(start, part, wanted, @held) })
+  adjust_to(Scheme { ..@draft, weights: rebalance.move(start, part, wanted, @held) })
 }
 
 pub fn set_allowance(set: QuestionSet, part: Part, points: Allowance) {
-  slide_to(Scheme { ..@draft, allowances: @allowances.replacing(set, part, points) })
+  adjust_to(Scheme { ..@draft, allowances: @allowances.replacing(set, part, points) })
 }
 
 pub fn even_out() {
-  slide_to(Scheme { ..@draft, allowances: evening.even_out(archive.history.open) })
+  adjust_to(Scheme { ..@draft, allowances: evening.even_out(archive.history.open) })
 }
 
-pub fn clear_allowances() { slide_to(Scheme { ..@draft, allowances: no_allowances }) }
+pub fn clear_allowances() { adjust_to(Scheme { ..@draft, allowances: no_allowances }) }
 
-fn slide_to(scheme: Scheme) {
+// Changes some part of the scheme, and keeps the holds.
+fn adjust_to(scheme: Scheme) {
   @sliders.adjust(Setting { scheme, held: @held })
   session.set_draft(@draft)
 }

@@ -16,11 +16,7 @@ pub table QuestionSet | label: Str {
 }
 
 // How the candidate did in a client's final round, if the service ever heard.
-pub table Outcome | label: Str {
-  good            | "Good"
-  weak            | "Weak"
-  unknown         | "Unknown"
-}
+pub type Outcome = good | weak | unknown
 
 pub type Score = Int where 0 <= it <= 100
 

@@ -11,7 +11,8 @@ import ./scheme { Scheme, Weights, today }
 // Finer steps would mostly fit the luck of a few hundred records.
 pub const step = 5
 
-pub data Option { scheme: Scheme, cost: Int, fits: Bool }
+// A scheme, with what its mistakes cost and whether it fits the places.
+pub data Rated { scheme: Scheme, cost: Int, fits: Bool }
 
 pub spec fn cost_of(scheme: Scheme, records: [Record], priority: Priority) -> Int {
   made = mistakes.made_by(scheme, records)
@@ -46,8 +47,8 @@ pub fn best_scheme(
       is_as_good(best.scheme, Scheme { weights: tried, bar, allowances }, records, priority, limit)
     }
 
-    option = best_bar(records, weights, allowances, priority, limit)
-    if option.beats(best) { best = option }
+    rated = best_bar(records, weights, allowances, priority, limit)
+    if rated.beats(best) { best = rated }
   }
 
   best.scheme
@@ -75,7 +76,7 @@ pub fn best_bar(
   allowances: Allowances,
   priority: Priority,
   limit: Places?,
-) -> Option {
+) -> Rated {
   claim result.scheme.weights == weights
     and result.scheme.allowances == allowances
     and result.cost == cost_of(result.scheme, records, priority)
@@ -91,7 +92,7 @@ pub fn best_bar(
   curve = mistakes.at_each_bar(records, weights, allowances)
   lowest = places.lowest_bar_that_fits(records, weights, allowances, limit)
   first = lowest else 100
-  var best = Option {
+  var best = Rated {
     scheme: Scheme { weights, bar: first, allowances },
     cost: cost(curve[first], priority),
     fits: lowest is not none,
@@ -101,13 +102,13 @@ pub fn best_bar(
     invariant best.scheme.weights == weights and best.cost == cost(curve[best.scheme.bar], priority)
     invariant every lower in first..bar { best.cost <= cost(curve[lower], priority) }
 
-    option = Option {
+    rated = Rated {
       scheme: Scheme { weights, bar, allowances },
       cost: cost(curve[bar], priority),
       fits: true,
     }
 
-    if option.beats(best) { best = option }
+    if rated.beats(best) { best = rated }
   }
 
   best
@@ -118,7 +119,7 @@ fn cost(made: Mistakes, priority: Priority) -> Int {
 }
 
 // A tie goes to the scheme that asks the service to change less.
-fn Option.beats(self, other: Option) -> Bool {
+fn Rated.beats(self, other: Rated) -> Bool {
   if @fits != other.fits { return @fits }
   if @cost != other.cost { return @cost < other.cost }
   distance_from_today(@scheme) < distance_from_today(other.scheme)

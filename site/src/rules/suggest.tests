@@ -28,9 +28,9 @@ test "with nothing known, the suggestion is to change nothing" {
 test "the bar moves away from the worse mistake" {
   records = [flat(40, :good), flat(70, :weak), flat(80, :good)]
   expect best_bar(records, even, no_allowances, :keep_good, none)
-    == Option { scheme: Scheme { weights: even, bar: 40 }, cost: 1, fits: true }
+    == Rated { scheme: Scheme { weights: even, bar: 40 }, cost: 1, fits: true }
   expect best_bar(records, even, no_allowances, :stop_weak, none)
-    == Option { scheme: Scheme { weights: even, bar: 71 }, cost: 1, fits: true }
+    == Rated { scheme: Scheme { weights: even, bar: 71 }, cost: 1, fits: true }
 }
 
 test "candidates with no known outcome don't move the suggestion" (records: List<Record>) {
@@ -54,7 +54,7 @@ test "the suggestion and the best bar go by the allowances, and keep them" {
   expect best_scheme(records, allowances, :balanced, none)
     == Scheme { ..today, bar: 50, allowances }
   expect best_bar(records, even, allowances, :balanced, none)
-    == Option { scheme: Scheme { weights: even, bar: 50, allowances }, cost: 0, fits: true }
+    == Rated { scheme: Scheme { weights: even, bar: 50, allowances }, cost: 0, fits: true }
 }
 
 test "the best bar leaves room for those with no known outcome, and is 100 if no bar fits" {
@@ -67,11 +67,12 @@ test "the best bar leaves room for those with no known outcome, and is 100 if no
     (249, 100, 2, false),
   ] {
     expect best_bar(records, even, no_allowances, :balanced, limit)
-      == Option { scheme: Scheme { weights: even, bar }, cost, fits }
+      == Rated { scheme: Scheme { weights: even, bar }, cost, fits }
   }
 }
 
-// The ticket's rule, slowly. Of schemes that are level in every way, the first wins.
+// The rule for suggestions in README.md, by trying every scheme on offer. Of those that are level
+// in every way, the first wins.
 fn slowly_choose(
   offered: [Scheme],
   records: [Record],

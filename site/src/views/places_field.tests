@@ -97,7 +97,7 @@ test "if no bar fits, the best is 100, where the scheme is still over" {
 
 const notice = "This is the best fit to the open records"
 
-test "a suggestion keeps within the places and says so, and is as before with no limit" {
+test "a suggestion keeps within the places and says so, and says nothing of them with no limit" {
   tab = open_tab("/")
   limit_places(tab, "450")
   expect_sliders(tab, todays_weights, 58)

@@ -75,7 +75,7 @@ view BarDragArea(children: view()) {
   <div
     id="plot"
     class="plot draggable"
-    class.gliding={not desk.is_sliding}
+    class.gliding={not desk.has_slid_a_weight}
     data-press={press.Effect.slides}
     on.mount={element.on_pointerdown(down => start(element, down))}
     on.mousedown={follow(event)}
