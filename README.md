@@ -172,13 +172,14 @@ These rules are proved, in sliders.stet, site/src/app.stet and site/src/views/ad
 
 - A suggestion is undone only when Undo is pressed.
 - Undo puts back the weights, the bar, the allowances and the holds from just before the latest
-  suggestion that moved the sliders.
+  suggestion.
 - Changing any of those, or loading a scheme, leaves it nothing to put back, for good.
 
 These are only tested.
 
 - Undo is on the suggestion's notice for ten seconds, and goes sooner once it has nothing to put back.
   *Back to today's* and *New history* in the same tab withdraw it too.
+- A later suggestion that moves the sliders replaces it.
 - It outlasts a save, a change to the places or to which mistake is worse, and being told that you have
   the suggested scheme already. It also outlasts any press or entry that changes nothing.
 
@@ -254,7 +255,7 @@ These are only tested.
   it's asking, a yes erases nothing.
 - With nothing saved, it doesn't ask. One press then discards your tuning, and a double click moves on
   two histories.
-- The records are made up as they should be, and none is both open and sealed.
+- The records are made up from the history's number, and none is both open and sealed.
 
 ## Tabs and storage
 
